@@ -1,0 +1,75 @@
+// The points that have been fetched, as one mesh of triangles.
+import ./levels { Elevation }
+import ./tiles { Area, Length, Place, Tile, cells_per_side, points_per_side, points_per_tile }
+import ./triangles { Point, Triangle, triangulate }
+
+// A tile's points, row by row from its south-west corner. One that wasn't surveyed is none.
+pub type Readings = List<Elevation?> where it.size == points_per_tile, "must have 121 items"
+
+pub type Terrain {
+  area: Area,
+  smallest: Length,
+  fetched: Set<Tile> = Set(),
+  readings: Map<Place, Elevation?> = Map(),
+}
+
+// A square between four neighbouring points of a tile.
+pub data Cell {
+  tile: Tile,
+  denser: Tile?,               // The tile that would refine it, unless that's below the smallest.
+  triangles: List<Triangle>?,  // This is none if a corner wasn't surveyed.
+}
+
+pub fn Terrain.new(area: Area, smallest: Length) -> Terrain { Terrain { area, smallest } }
+
+// Where tiles disagree about a point, the first reading stays, so the mesh has no steps in it.
+pub fn Terrain.add(edit self, tile: Tile, readings: Readings) {
+  @fetched.add(tile)
+  for i, reading in readings {
+    place = tile.place(i % points_per_side, i / points_per_side)
+    if not @readings.has(place) { @readings[place] = reading }
+  }
+}
+
+// Visits the cells that make up the mesh: those that overlap the area and haven't been refined.
+pub fn Terrain.each_cell<E>(self, visit: fn(Cell) fails E) {
+  for tile in @fetched {
+    for row in 0..cells_per_side {
+      for column in 0..cells_per_side {
+        denser = tile.quarter_with(column, row, @smallest)
+        if denser is some(quarter) and @fetched.has(quarter) { continue }
+
+        south_west = tile.place(column, row)
+        north_east = tile.place(column + 1, row + 1)
+        if not @area.overlaps(south_west, north_east) { continue }
+        visit(Cell { tile, denser, triangles: @triangles_within(south_west, north_east) })
+      }
+    }
+  }
+}
+
+fn Terrain.triangles_within(self, south_west: Place, north_east: Place) -> List<Triangle>? {
+  south_east = Place { x: north_east.x, y: south_west.y }
+  north_west = Place { x: south_west.x, y: north_east.y }
+  corners = [south_west, south_east, north_east, north_west]
+
+  var outline = List<Point>()
+  for i, place in corners {
+    reading = @readings.get(place) else panic("a fetched tile has a reading at each place")
+    outline.push(Point { place, elevation: try reading })
+    @add_points_between(place, corners[(i + 1) % 4], edit outline)
+  }
+
+  triangulate(outline)
+}
+
+// Adds, in order, the points that finer tiles have put on a cell's side. Each refinement halves the
+// spacing, so there are none unless there's a reading in the middle.
+fn Terrain.add_points_between(self, from: Place, to: Place, edit outline: List<Point>) {
+  middle = Place { x: (from.x + to.x) / 2, y: (from.y + to.y) / 2 }
+  reading = @readings.get(middle) else return
+
+  @add_points_between(from, middle, edit outline)
+  if reading is some(elevation) { outline.push(Point { place: middle, elevation }) }
+  @add_points_between(middle, to, edit outline)
+}

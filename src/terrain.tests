@@ -1,0 +1,71 @@
+const square = Area { west: 0, south: 0, east: 8, north: 8 }
+const whole = Tile { x: 0, y: 0, size: 8 }
+
+fn flat(elevation: Elevation?) -> Readings { List.filled(121, elevation) }
+
+fn Terrain.cells(self) -> List<Cell> {
+  var cells = List<Cell>()
+  @each_cell(cell => cells.push(cell))
+  cells
+}
+
+fn Terrain.edges(self) -> List<(Point, Point)> {
+  var edges = List<(Point, Point)>()
+  for cell in @cells() {
+    for Triangle { a, b, c } in cell.triangles else [] { edges.extend([(a, b), (b, c), (c, a)]) }
+  }
+
+  edges
+}
+
+test "a quarter's 100 cells replace 25 coarse ones" {
+  var terrain = Terrain(square, 1)
+  terrain.add(whole, flat(0))
+  expect terrain.cells().size == 100
+  terrain.add(Tile { x: 4, y: 0, size: 4 }, flat(0))
+  expect terrain.cells().size == 175
+}
+
+test "cells outside the area are left out" {
+  var terrain = Terrain(Area { west: 0, south: 0, east: 4, north: 1 }, 1)
+  terrain.add(whole, flat(0))
+  expect terrain.cells().size == 5 * 2
+}
+
+test "the cells around a point that wasn't surveyed have no triangles" {
+  var terrain = Terrain(square, 1), readings = flat(0)
+  readings[12] = none
+  terrain.add(whole, readings)
+  expect terrain.cells().count(cell => cell.triangles is none) == 4
+}
+
+test "the first reading of a point stays" {
+  var terrain = Terrain(square, 1)
+  terrain.add(whole, flat(5))
+  terrain.add(Tile { x: 0, y: 0, size: 4 }, flat(7))
+  expect terrain.readings.get(Place { x: 80, y: 0 }) is some(some(5))
+  expect terrain.readings.get(Place { x: 40, y: 0 }) is some(some(7))
+}
+
+type Picks = List<u16> where it.size <= 12
+
+test "however it's refined, and though tiles disagree, the mesh has no cracks" (picks: Picks) {
+  var terrain = Terrain(square, 1)
+  terrain.add(whole, flat(-1))
+  for i, pick in picks {
+    cells = terrain.cells()
+
+    // Counting from the end favours the newest tile, which makes for large jumps in spacing.
+    cell = cells[cells.size - 1 - Int(pick) % cells.size]
+    if cell.denser is some(quarter) { terrain.add(quarter, flat(i)) }
+  }
+
+  edges = terrain.edges()
+  distinct_edges = Set.of(edges)
+  expect distinct_edges.size == edges.size
+  for (from, to) in edges {
+    is_on_border = (from.place.x == to.place.x and from.place.x is 0 | 800)
+      or (from.place.y == to.place.y and from.place.y is 0 | 800)
+    expect distinct_edges.has((to, from)) != is_on_border
+  }
+}
