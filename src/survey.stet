@@ -1,0 +1,88 @@
+// Decides which tiles to ask for, and keeps track of where refinement had to stop.
+import ./levels { Levels, straddles }
+import ./terrain { Cell, Readings, Terrain }
+import ./tiles { Area, Length, Tile }
+import ./triangles { Point, Triangle, distance_squared }
+
+pub port Archive {
+  // Waits until the archive's limit allows a request, and then makes one.
+  fetch(tile: Tile) within forever -> delivered(Readings) | failed
+}
+
+// What the user asked for. An edge is long if it's longer than `long_edge` metres.
+pub data Job { area: Area, levels: Levels, smallest: Length, long_edge: Length }
+
+pub table Reason | explanation: Str {
+  smallest_size  | "Refinement stopped at the smallest tile size, and long edges still straddle a level."
+  no_data        | "The archive has no elevation for some points, so contours may have gaps."
+  request_failed | "The request for this tile failed, so contours are coarse or missing."
+}
+
+pub data Note { tile: Tile, reason: Reason }
+
+pub data Survey { terrain: Terrain, notes: List<Note>, request_count: Int }
+
+// Fetches the coarse grid, and then refines it a round at a time until nothing more can be done.
+pub fn run(job: Job) -> Survey {
+  // No tile is requested twice.
+  claim before Archive.fetch(tile) { Archive.fetch(tile) never called }
+
+  var terrain = Terrain(job.area, job.smallest), requested = Set<Tile>(), notes = List<Note>()
+  var wanted = job.area.coarse_tiles(job.smallest)
+  while wanted.any(tile => not requested.has(tile)) {
+    invariant every Archive.fetch(earlier) returned _ { requested.has(earlier) }
+
+    for tile in wanted {
+      invariant every Archive.fetch(earlier) returned _ { requested.has(earlier) }
+
+      if requested.has(tile) { continue }
+      requested.add(tile)
+      match Archive.fetch(tile) {
+        :delivered(readings) => terrain.add(tile, readings)
+        :failed | :timed_out | :canceled | :malformed =>
+          notes.push(Note { tile, reason: :request_failed })
+      }
+    }
+
+    wanted = tiles_to_refine(terrain, job)
+  }
+
+  notes.append(notes_on(terrain, job))
+  Survey { terrain, notes, request_count: requested.size }
+}
+
+// An edge between two tiles belongs to a cell in each, so both are refined.
+fn tiles_to_refine(terrain: Terrain, job: Job) -> List<Tile> {
+  var wanted = Set<Tile>()
+  terrain.each_cell(cell => {
+    if cell.denser is some(tile) and needs_detail(cell, job) { wanted.add(tile) }
+  })
+
+  wanted.keys()
+}
+
+fn notes_on(terrain: Terrain, job: Job) -> List<Note> {
+  var notes = Set<Note>()
+  terrain.each_cell(cell => {
+    if cell.triangles is none { notes.add(Note { tile: cell.tile, reason: :no_data }) }
+    if cell.denser is none and needs_detail(cell, job) {
+      notes.add(Note { tile: cell.tile, reason: :smallest_size })
+    }
+  })
+
+  notes.keys()
+}
+
+fn needs_detail(cell: Cell, job: Job) -> Bool {
+  triangles = cell.triangles else return false
+  triangles.any(triangle => {
+    Triangle { a, b, c } = triangle
+    is_too_coarse(a, b, job) or is_too_coarse(b, c, job) or is_too_coarse(c, a, job)
+  })
+}
+
+fn is_too_coarse(from: Point, to: Point, job: Job) -> Bool {
+  longest = i128(job.long_edge * 100)
+  distance_squared(from.place, to.place) > longest * longest
+    and straddles(from.elevation, to.elevation, job.levels)
+}

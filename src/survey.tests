@@ -1,0 +1,126 @@
+import ./levels { Elevation }
+
+// Shapes of ground. They take and give centimetres.
+type Ground = flat | slope | gully | lake | rough(u8)
+
+fn Ground.elevation(self, x: Int, y: Int) -> Elevation? {
+  match self {
+    :flat => 0
+    :slope => x / 10
+    :gully => min((y - 4000 - x / 8).abs(), 200)
+    :lake => if x < 1000 and y < 1000 { none } else { 0 }
+    :rough(seed) => (x / 700 * (Int(seed) + 3) + y / 900 * 41 + x / 300 * (y / 500)).floor_mod(130)
+  }
+}
+
+type FakeArchive { ground: Ground, broken: List<Tile> = [], requests: List<Tile> = [] }
+
+FakeArchive is Archive {
+  fn fetch(edit self, tile: Tile) -> Archive.fetch {
+    expect not @requests.has(tile)
+    @requests.push(tile)
+    if @broken.has(tile) { return :failed }
+
+    :delivered(List.filled_by(121, i => {
+      x = tile.x * 100 + i % 11 * tile.size * 10
+      y = tile.y * 100 + i / 11 * tile.size * 10
+      @ground.elevation(x, y)
+    }))
+  }
+}
+
+// Returns the survey, and the requests that it made.
+fn survey_of(job: Job, take archive: FakeArchive) -> (Survey, List<Tile>) {
+  survey = with Archive = edit archive { run(job) }
+  expect survey.request_count == archive.requests.size
+  (survey, archive.requests)
+}
+
+fn tile_at(x: Int, y: Int, size: Length) -> Tile { Tile { x, y, size } }
+
+// Four coarse tiles of 80 m in a row. On the slope, the level is reached at x = 101 m.
+const strip = Job {
+  area: Area { west: 0, south: 0, east: 320, north: 20 },
+  levels: [1010],
+  smallest: 20,
+  long_edge: 1,
+}
+
+const coarse: List<Tile> = [0, 80, 160, 240].map(x => tile_at(x, 0, 80))
+
+test "ground that no level crosses takes only the coarse grid" {
+  (survey, requests) = survey_of(strip, FakeArchive { ground: :flat })
+  expect requests == coarse and survey.notes == []
+}
+
+test "only the tiles on the contour are refined, and the smallest gets a note" {
+  (survey, requests) = survey_of(strip, FakeArchive { ground: :slope })
+  expect requests == coarse + [tile_at(80, 0, 40), tile_at(100, 0, 20)]
+  expect survey.notes == [Note { tile: tile_at(100, 0, 20), reason: :smallest_size }]
+}
+
+test "refinement ends with no note once the straddling edges are short" {
+  // The diagonals are 11.3 m in a coarse tile, and 5.7 m in its quarters.
+  (survey, requests) = survey_of(Job { ..strip, long_edge: 6 }, FakeArchive { ground: :slope })
+  expect requests == coarse + [tile_at(80, 0, 40)] and survey.notes == []
+  expect survey_of(Job { ..strip, long_edge: 12 }, FakeArchive { ground: :slope }).1 == coarse
+}
+
+test "a level that's exactly on the points isn't straddled" {
+  expect survey_of(Job { ..strip, levels: [960] }, FakeArchive { ground: :slope }).1 == coarse
+}
+
+test "a tile that fails gets a note, and nothing inside it is requested" {
+  broken = each(tile_at(80, 0, 80), tile_at(80, 0, 40))
+  (survey, requests) = survey_of(strip, FakeArchive { ground: :slope, broken: [broken] })
+  expect requests == if coarse.has(broken) { coarse } else { coarse + [broken] }
+  expect survey.notes == [Note { tile: broken, reason: :request_failed }]
+}
+
+test "a tile with points that weren't surveyed gets a note" {
+  (survey, _) = survey_of(strip, FakeArchive { ground: :lake })
+  expect survey.notes == [Note { tile: tile_at(0, 0, 80), reason: :no_data }]
+}
+
+test "a gully that the coarse grid only glimpses is followed across the area" {
+  area = Area { west: 0, south: 0, east: 160, north: 160 }
+  job = Job { area, levels: [51], smallest: 5, long_edge: 1 }
+  (survey, requests) = survey_of(job, FakeArchive { ground: :gully })
+  for x in 0..160 by 5 { expect requests.any(tile => tile.x == x and tile.size == 5) }
+  expect requests.all(tile => tile.size == 40 or 20 <= tile.y <= 60) and survey.notes == []
+}
+
+type Side = Int where 1 <= it <= 60
+type Small = Int where 1 <= it <= 4
+
+fn Tile.holds(self, point: Point) -> Bool {
+  @x * 100 <= point.place.x <= (@x + @size) * 100
+    and @y * 100 <= point.place.y <= (@y + @size) * 100
+}
+
+test "any long edge that still straddles a level is in a tile with a note" (
+  seed: u8,
+  width: Side,
+  height: Side,
+  smallest: Small,
+  long_edge: Small,
+  is_broken: Bool,
+) {
+  area = Area { west: -7, south: 3, east: width - 7, north: height + 3 }
+  job = Job { area, levels: [3, 125], smallest: smallest * 3, long_edge }
+  broken: List<Tile> = if is_broken { [tile_at(-7, 3, job.smallest)] } else { [] }
+  (survey, requests) = survey_of(job, FakeArchive { ground: :rough(seed), broken })
+  expect requests.all(tile => tile.size >= job.smallest)
+
+  survey.terrain.each_cell(cell => {
+    for Triangle { a, b, c } in cell.triangles else [] {
+      for (from, to) in [(a, b), (b, c), (c, a)] {
+        length = F64(to.place.x - from.place.x).hypot(F64(to.place.y - from.place.y))
+        if length > F64(long_edge * 100)
+            and job.levels.any(level => (from.elevation - level) * (to.elevation - level) < 0) {
+          expect survey.notes.any(note => note.tile.holds(from) and note.tile.holds(to))
+        }
+      }
+    }
+  })
+}
