@@ -1,0 +1,57 @@
+const two_a_second = StatedLimit { requests: 2, window_ms: 1000, used: 0 }
+
+// Returns how long the next request has to wait, to the nearest tenth of a second.
+fn Pace.next_wait(self) -> Duration {
+  start = Clock.monotonic()
+  @wait_for_room()
+  100ms * (((Clock.monotonic() - start).ms() + 50) / 100)
+}
+
+test "a request waits only when the window is full" {
+  var pace = Pace(two_a_second)
+  for expected in [0s, 0s, 1s, 0s, 1s] {
+    expect pace.next_wait() == expected
+    pace.count_request()
+  }
+}
+
+test "requests that the archive has already counted take up room" {
+  expect Pace(StatedLimit { ..two_a_second, used: 1 }).next_wait() == 0s
+  expect Pace(StatedLimit { ..two_a_second, used: each(2, 9) }).next_wait() == 1s
+}
+
+test "backing off lasts a window, or as long as the archive asks" {
+  (asked_for, expected) = each<(Duration?, Duration)>((none, 1s), (0s, 1s), (7s, 7s))
+  var pace = Pace(two_a_second)
+  pace.back_off(asked_for)
+  expect pace.next_wait() == expected
+}
+
+test "any limit that the archive can state is usable" (stated: StatedLimit) {
+  var pace = Pace(stated)
+  pace.wait_for_room()
+  pace.count_request()
+}
+
+// A request with no reply may arrive after the client has given up on it.
+data Trip { there_ms: u8, back_ms: u8, has_reply: Bool }
+type Few = Int where 1 <= it <= 4
+
+test "however requests are delayed, no window has too many arrivals" (
+  requests: Few,
+  window: Few,
+  trips: List<Trip>,
+) {
+  window_ms = window * 150
+  var pace = Pace(StatedLimit { requests, window_ms, used: 0 }), arrivals = List<MonotonicTime>()
+  for trip in trips {
+    pace.wait_for_room()
+    arrivals.push(Clock.monotonic() + 1ms * trip.there_ms)
+    if trip.has_reply { sleep(1ms * trip.there_ms + 1ms * trip.back_ms) }
+    pace.count_request(lateness: if trip.has_reply { 0s } else { 255ms })
+  }
+
+  for start in arrivals {
+    expect arrivals.count(time => start <= time <= start + 1ms * window_ms) <= requests
+  }
+}
