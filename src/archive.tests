@@ -1,0 +1,103 @@
+// The archive is a scripted server on a simulated network, which notes when each request arrives.
+import client
+import fake_net
+import test_peers { Step, response_steps, with_peers }
+
+with fake_net, Http = client.new_pool(quiet: true)
+
+data Arrival { at_ms: Int, path: Text }
+data Exchange { delivered: List<Bool>, arrivals: List<Arrival> }
+
+const three_a_second = `{"requests":3,"window_ms":1000,"used":0}`
+
+fn tile_body(count: Int, item: Str) -> Text {
+  `{"elevations":[` + List.filled_by(count, _ => "{item}").join(",") + "]}"
+}
+
+fn good_reply(after_ms: Int) -> List<Step> { response_steps(after_ms, 200, tile_body(121, "5")) }
+
+// Fetches `count` tiles in a row. `answer` gets the number of each request for a tile, from 0.
+fn exchange(limit: Str, count: Int, answer: fn(Int) -> List<Step>) -> Exchange {
+  site = web.site("http://archive:80")
+  var arrivals = List<Arrival>()
+  outcome = with_peers(
+    1h,
+    [test_peers.Server { port: 80 }],
+    [],
+    (event, received) => {
+      request = test_peers.read_http_message(edit received) else return []
+      path = request.words().get(1) else panic("a request has a path")
+      if path == "/limit" { return response_steps(5, 200, limit) }
+      arrivals.push(Arrival { at_ms: event.at_ms, path })
+      answer(arrivals.size - 1)
+    },
+    () => fetch_tiles(site, count),
+  )
+
+  Exchange { delivered: outcome.result else panic("an hour is long enough"), arrivals }
+}
+
+fn fetch_tiles(site: web.Site, count: Int) -> List<Bool> {
+  var archive = connect(site) catch _ { return [] }
+  with Archive = edit archive {
+    List.filled_by(count, i => Archive.fetch(Tile { x: i * 8, y: -16, size: 8 }) is :delivered(_))
+  }
+}
+
+fn Exchange.gap_ms(self) -> Int { @arrivals[1].at_ms - @arrivals[0].at_ms }
+
+test "a tile is named by its corner and size, and may have points that weren't surveyed" {
+  seen = exchange(three_a_second, 2, _ => response_steps(5, 200, tile_body(121, "null")))
+  expect seen.delivered == [true, true]
+  expect seen.arrivals.map(arrival => arrival.path)
+    == ["/tile?x=0&y=-16&size=8", "/tile?x=8&y=-16&size=8"]
+}
+
+test "the whole of the stated limit is used, and no more" {
+  seen = exchange(three_a_second, 30, i => good_reply(i * 7 % 20))
+  expect seen.delivered == List.filled(30, true)
+  for i in 3..30 {
+    expect 1000 < seen.arrivals[i].at_ms - seen.arrivals[i - 3].at_ms < 1100
+  }
+}
+
+test "a tile isn't requested again when a kept-alive connection drops" {
+  body = tile_body(121, "5")
+  kept_alive = test_peers.send(5, "HTTP/1.1 200 OK\r\ncontent-length: {body.size}\r\n\r\n{body}")
+  drop = Step { action: each(test_peers.Action.close, :reset) }
+  seen = exchange(three_a_second, 3, i => if i == 1 { [drop] } else { [kept_alive] })
+  expect seen.delivered == [true, false, true] and seen.arrivals.size == 3
+}
+
+test "a reply that isn't a tile fails, and still counts toward the limit" {
+  bad = each(
+    response_steps(5, 404, ""),
+    response_steps(5, 302, ""),
+    response_steps(5, 200, "<html>"),
+    response_steps(5, 200, tile_body(120, "5")),
+    response_steps(5, 200, tile_body(121, "10000001")),
+  )
+  limit = `{"requests":1,"window_ms":1000,"used":0}`
+  seen = exchange(limit, 2, i => if i == 0 { bad } else { good_reply(5) })
+  expect seen.delivered == [false, true] and seen.arrivals.size == 2
+  expect 1000 < seen.gap_ms() < 1100
+}
+
+test "a 429 pauses the next tile for a window, or for its Retry-After" {
+  (header, pause_ms) = each(("", 1000), ("retry-after: 90\r\n", 90_000))
+  busy = test_peers.send(5, "HTTP/1.1 429 Slow Down\r\n{header}content-length: 0\r\n\r\n")
+  seen = exchange(three_a_second, 2, i => if i == 0 { [busy] } else { good_reply(5) })
+  expect seen.delivered == [false, true] and seen.arrivals.size == 2
+  expect pause_ms < seen.gap_ms() < pause_ms + 100
+}
+
+test "a request that gets no reply is given time to arrive" {
+  seen = exchange(three_a_second, 2, i => if i == 0 { [] } else { good_reply(5) })
+  expect seen.delivered == [false, true] and seen.arrivals.size == 2
+  expect 59_900 < seen.gap_ms() < 60_100
+}
+
+test "no tile is requested unless the archive states a usable limit" {
+  limit = each("", "\{}", `{"requests":0,"window_ms":1000,"used":0}`)
+  expect exchange(limit, 1, _ => good_reply(5)) == Exchange { delivered: [], arrivals: [] }
+}
