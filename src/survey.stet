@@ -12,10 +12,11 @@ pub port Archive {
 // What the user asked for. An edge is long if it's longer than `long_edge` metres.
 pub data Job { area: Area, levels: Levels, smallest: Length, long_edge: Length }
 
-pub table Reason | explanation: Str {
-  smallest_size  | "Refinement stopped at the smallest tile size, and long edges still straddle a level."
-  no_data        | "The archive has no elevation for some points, so contours may have gaps."
-  request_failed | "The request for this tile failed, so contours are coarse or missing."
+// `lacks_tile` says that the archive didn't deliver a tile that was needed.
+pub table Reason | lacks_tile: Bool | explanation: Str {
+  smallest_size  | false            | "Long edges still straddle a level at the smallest tile size."
+  no_data        | false            | "The archive has no elevation for some points, so contours may have gaps."
+  request_failed | true             | "The request for this tile failed, so contours are coarse or missing."
 }
 
 pub data Note { tile: Tile, reason: Reason }
