@@ -9,6 +9,9 @@ pub port Archive {
   fetch(tile: Tile) within forever -> delivered(Readings) | failed
 }
 
+// After this many, the archive is taken to be down or to have shut us out, and is left alone.
+const max_failures_in_a_row = 5
+
 // What the user asked for. An edge is long if it's longer than `long_edge` metres.
 pub data Job { area: Area, levels: Levels, smallest: Length, long_edge: Length }
 
@@ -17,6 +20,7 @@ pub table Reason | lacks_tile: Bool | explanation: Str {
   smallest_size  | false            | "Long edges still straddle a level at the smallest tile size."
   no_data        | false            | "The archive has no elevation for some points, so contours may have gaps."
   request_failed | true             | "The request for this tile failed, so contours are coarse or missing."
+  not_requested  | true             | "The archive kept failing, so this tile wasn't requested."
 }
 
 pub data Note { tile: Tile, reason: Reason }
@@ -28,20 +32,29 @@ pub fn run(job: Job) -> Survey {
   // No tile is requested twice.
   claim before Archive.fetch(tile) { Archive.fetch(tile) never called }
 
-  var terrain = Terrain(job.area, job.smallest), requested = Set<Tile>(), notes = List<Note>()
+  var terrain = Terrain(job.area, job.smallest), notes = List<Note>()
+  var handled = Set<Tile>(), request_count = 0, failures_in_a_row = 0
   var wanted = job.area.coarse_tiles(job.smallest)
-  while wanted.any(tile => not requested.has(tile)) {
-    invariant every Archive.fetch(earlier) returned _ { requested.has(earlier) }
+  while wanted.any(tile => not handled.has(tile)) {
+    invariant every Archive.fetch(earlier) returned _ { handled.has(earlier) }
 
     for tile in wanted {
-      invariant every Archive.fetch(earlier) returned _ { requested.has(earlier) }
+      invariant every Archive.fetch(earlier) returned _ { handled.has(earlier) }
 
-      if requested.has(tile) { continue }
-      requested.add(tile)
-      match Archive.fetch(tile) {
-        :delivered(readings) => terrain.add(tile, readings)
-        :failed | :timed_out | :canceled | :malformed =>
-          notes.push(Note { tile, reason: :request_failed })
+      if handled.has(tile) { continue }
+      handled.add(tile)
+      if failures_in_a_row == max_failures_in_a_row {
+        notes.push(Note { tile, reason: :not_requested })
+        continue
+      }
+
+      request_count += 1
+      if Archive.fetch(tile) is :delivered(readings) {
+        terrain.add(tile, readings)
+        failures_in_a_row = 0
+      } else {
+        notes.push(Note { tile, reason: :request_failed })
+        failures_in_a_row += 1
       }
     }
 
@@ -49,7 +62,7 @@ pub fn run(job: Job) -> Survey {
   }
 
   notes.append(notes_on(terrain, job))
-  Survey { terrain, notes, request_count: requested.size }
+  Survey { terrain, notes, request_count }
 }
 
 // An edge between two tiles belongs to a cell in each, so both are refined.

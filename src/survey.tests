@@ -77,6 +77,22 @@ test "a tile that fails gets a note, and nothing inside it is requested" {
   expect survey.notes == [Note { tile: broken, reason: :request_failed }]
 }
 
+test "after five failures in a row, the tiles that are still needed only get notes" {
+  job = Job { ..strip, area: Area { west: 0, south: 0, east: 320, north: 160 } }
+  all = job.area.coarse_tiles(20)
+  (survey, requests) = survey_of(job, FakeArchive { ground: :slope, broken: copy all[2..7] })
+  expect requests == all[..7]
+  expect survey.notes.filter(note => note.reason is :not_requested).map(note => note.tile)
+    == [all[7], tile_at(80, 0, 40), tile_at(80, 40, 40)]
+}
+
+test "a tile that arrives starts the count of failures again" {
+  job = Job { ..strip, area: Area { west: 0, south: 0, east: 320, north: 160 } }
+  all = job.area.coarse_tiles(20)
+  broken = all[..4] + all[5..]
+  expect survey_of(job, FakeArchive { ground: :flat, broken }).1 == all
+}
+
 test "a tile with points that weren't surveyed gets a note" {
   (survey, _) = survey_of(strip, FakeArchive { ground: :lake })
   expect survey.notes == [Note { tile: tile_at(0, 0, 80), reason: :no_data }]
