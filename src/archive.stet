@@ -27,6 +27,12 @@ pub fn connect(site: web.Site) -> HttpArchive {
 
 pub HttpArchive is Archive {
   fn fetch(edit self, tile: Tile) -> Archive.fetch {
+    // A fetch sends at most one request, which waits for room first and is counted afterward.
+    claim web.Client.send.calls.size <= 1
+    claim before web.Client.send(_, _, _) { Pace.wait_for_room returned _ }
+    claim after web.Client.send(_, _, _) returned _ { Pace.count_request called }
+    claim never uses web.Http except [web.Client.send]
+
     @pace.wait_for_room() catch _ { return :failed }
     readings = @request(tile) catch e {
       Log.line("contours: can't get the {tile.size} m tile at {tile.x}, {tile.y}: {e}")
