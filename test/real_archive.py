@@ -1,0 +1,79 @@
+#!/usr/bin/env python3
+# Runs the built program, $PROGRAM, against the demo archive over real sockets.
+import collections
+import json
+import math
+import os
+import pathlib
+import subprocess
+import sys
+import threading
+
+sys.dont_write_bytecode = True
+sys.path.insert(0, str(pathlib.Path(__file__).resolve().parent.parent / "demo"))
+from archive import Archive, hills
+
+
+def draw(ground, arguments, requests=1000, window_ms=10):
+    """Returns the tiles that were requested, the segments as (level, start, end), and the notes."""
+    with Archive(0, ground, requests, window_ms) as archive:
+        threading.Thread(target=archive.serve_forever, daemon=True).start()
+        command = [os.environ["PROGRAM"], "--archive", f"http://127.0.0.1:{archive.server_port}"]
+        run = subprocess.run(command + arguments.split(), stdout=subprocess.PIPE, check=True, timeout=120)
+        archive.shutdown()
+
+    assert archive.refusals == 0, "the limit was exceeded"
+    assert len(set(archive.tiles)) == len(archive.tiles), "a tile was requested twice"
+    segments, notes = [], []
+    for feature in json.loads(run.stdout)["features"]:
+        if "note" in feature["properties"]:
+            notes.append(feature)
+        else:
+            segments.append((feature["properties"]["level_cm"], *map(tuple, feature["geometry"]["coordinates"])))
+    return archive.tiles, segments, notes
+
+
+def assert_closed(segments):
+    starts = collections.Counter((level, start) for level, start, _ in segments)
+    assert starts and starts == collections.Counter((level, end) for level, _, end in segments)
+
+
+def a_cone_gives_circles_under_a_tight_limit():
+    def distance(x, y):
+        return math.hypot(x - 310, y - 330)
+
+    def cone(x, y):
+        return round(10_000 - 25 * distance(x, y))
+
+    arguments = "--area 0 0 640 640 --smallest-tile 20 --long-edge 3 5000 8000"
+    tiles, segments, notes = draw(cone, arguments, requests=20, window_ms=200)
+    radius = {5000: 200, 8000: 80}
+    assert notes == []
+    assert_closed(segments)
+    assert all(abs(distance(*start) - radius[level]) < 0.05 for level, start, _ in segments)
+    assert abs(sum(math.dist(start, end) for _, start, end in segments) - math.tau * 280) < 1
+
+    # Each tile beyond the coarse grid touches a circle, to within the reach of a coarser cell.
+    for x, y, size in tiles[16:]:
+        assert any(abs(distance(x + size / 2, y + size / 2) - r) < size * 0.75 for r in radius.values())
+
+
+def hills_are_drawn_from_thousands_of_tiles():
+    tiles, segments, notes = draw(hills, "--area 0 0 2048 2048 --smallest-tile 4 --long-edge 1 -1000 3000 8000")
+    assert notes == [] and 4000 < len(tiles) < (2048 // 4) ** 2 / 50
+    assert_closed(segments)
+    assert all(abs(hills(*start) - level) <= 1 for level, start, _ in segments)
+
+
+def the_largest_area_is_refined_around_one_point():
+    def spike(x, y):
+        return 10_000_000 if (x, y) == (-100_000_000, -100_000_000) else -10_000_000
+
+    tiles, segments, _ = draw(spike, "--area -100000000 -100000000 100000000 100000000 --smallest-tile 1 0")
+    assert [size for _, _, size in tiles] == [2**26] * 9 + [2**power for power in range(25, 5, -1)]
+    assert segments == [(0, (-99_999_996.8, -100_000_000), (-100_000_000, -99_999_996.8))]
+
+
+a_cone_gives_circles_under_a_tight_limit()
+hills_are_drawn_from_thousands_of_tiles()
+the_largest_area_is_refined_around_one_point()
