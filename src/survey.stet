@@ -58,7 +58,7 @@ pub fn run(job: Job) -> Survey {
       }
     }
 
-    wanted = tiles_to_refine(terrain, job)
+    wanted = tiles_to_refine(terrain, wanted, job)
   }
 
   notes.append(notes_on(terrain, job))
@@ -66,9 +66,12 @@ pub fn run(job: Job) -> Survey {
 }
 
 // An edge between two tiles belongs to a cell in each, so both are refined.
-fn tiles_to_refine(terrain: Terrain, job: Job) -> List<Tile> {
+//
+// This looks only near the last round's tiles. A narrow ridge or gully is found one tile at a time,
+// so there can be as many rounds as tiles, and a pass over the whole mesh for each is too slow.
+fn tiles_to_refine(terrain: Terrain, last_round: [Tile], job: Job) -> List<Tile> {
   var wanted = Set<Tile>()
-  terrain.each_cell(cell => {
+  terrain.each_cell_near(last_round, cell => {
     if cell.denser is some(tile) and needs_detail(cell, job) { wanted.add(tile) }
   })
 

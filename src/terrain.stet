@@ -33,17 +33,41 @@ pub fn Terrain.add(edit self, tile: Tile, readings: Readings) {
 
 // Visits the cells that make up the mesh: those that overlap the area and haven't been refined.
 pub fn Terrain.each_cell<E>(self, visit: fn(Cell) fails E) {
-  for tile in @fetched {
-    for row in 0..cells_per_side {
-      for column in 0..cells_per_side {
-        denser = tile.quarter_with(column, row, @smallest)
-        if denser is some(quarter) and @fetched.has(quarter) { continue }
+  for tile in @fetched { @each_cell_of(tile, visit) }
+}
 
-        south_west = tile.place(column, row)
-        north_east = tile.place(column + 1, row + 1)
-        if not @area.overlaps(south_west, north_east) { continue }
-        visit(Cell { tile, denser, triangles: @triangles_within(south_west, north_east) })
-      }
+// Visits at least the cells whose triangles changed when these tiles were added.
+pub fn Terrain.each_cell_near<E>(self, added: [Tile], visit: fn(Cell) fails E) {
+  var near = Set<Tile>()
+  for coarse in @area.coarse_tiles(@smallest) {
+    for tile in added { @find_tiles_touching(tile, coarse, edit near) }
+  }
+
+  for tile in near { @each_cell_of(tile, visit) }
+}
+
+// Searches `within` and the fetched tiles inside it.
+fn Terrain.find_tiles_touching(self, target: Tile, within: Tile, edit found: Set<Tile>) {
+  if not within.touches(target) or not @fetched.has(within) { return }
+  found.add(within)
+
+  last = cells_per_side - 1
+  for (column, row) in [(0, 0), (last, 0), (0, last), (last, last)] {
+    quarter = within.quarter_with(column, row, @smallest) else return
+    @find_tiles_touching(target, quarter, edit found)
+  }
+}
+
+fn Terrain.each_cell_of<E>(self, tile: Tile, visit: fn(Cell) fails E) {
+  for row in 0..cells_per_side {
+    for column in 0..cells_per_side {
+      denser = tile.quarter_with(column, row, @smallest)
+      if denser is some(quarter) and @fetched.has(quarter) { continue }
+
+      south_west = tile.place(column, row)
+      north_east = tile.place(column + 1, row + 1)
+      if not @area.overlaps(south_west, north_east) { continue }
+      visit(Cell { tile, denser, triangles: @triangles_within(south_west, north_east) })
     }
   }
 }

@@ -69,3 +69,17 @@ test "however it's refined, and though tiles disagree, the mesh has no cracks" (
     expect distinct_edges.has((to, from)) != is_on_border
   }
 }
+
+test "every cell that a new tile changes is near it" (picks: Picks) {
+  var terrain = Terrain(Area { west: 0, south: 0, east: 32, north: 8 }, 1)
+  for x in [0, 8] { terrain.add(Tile { ..whole, x }, flat(0)) }
+  for pick in picks {
+    earlier = terrain.cells()
+    quarter = earlier[earlier.size - 1 - Int(pick) % earlier.size].denser else continue
+    terrain.add(quarter, flat(0))
+
+    var accounted_for = Set.of(earlier)
+    terrain.each_cell_near([quarter], cell => accounted_for.add(cell))
+    expect terrain.cells().all(cell => accounted_for.has(cell))
+  }
+}

@@ -55,6 +55,14 @@ pub fn Tile.place(self, column: Int, row: Int) -> Place {
   Place { x: @x * 100 + column * spacing, y: @y * 100 + row * spacing }
 }
 
+// Says whether the tiles overlap, or meet at a side or a corner.
+pub fn Tile.touches(self, other: Tile) -> Bool {
+  @x <= other.x + other.size
+    and other.x <= @x + @size
+    and @y <= other.y + other.size
+    and other.y <= @y + @size
+}
+
 // Returns the quarter that has denser points for a cell, or none if the tile can't be halved.
 pub fn Tile.quarter_with(self, column: Int, row: Int, smallest: Length) -> Tile? {
   claim (result is none) == (@size < 2 * smallest)

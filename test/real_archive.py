@@ -65,6 +65,14 @@ def hills_are_drawn_from_thousands_of_tiles():
     assert all(abs(hills(*start) - level) <= 1 for level, start, _ in segments)
 
 
+def a_narrow_gully_is_followed_for_thousands_of_rounds():
+    def gully(x, y):
+        return round(min(abs(y - x / 977) * 100, 900))
+
+    _, segments, _ = draw(gully, "--area 0 -10240 40960 10240 --smallest-tile 20 --long-edge 4 350")
+    assert sum(math.dist(start, end) for _, start, end in segments) > 2 * 40960 - 1
+
+
 def the_largest_area_is_refined_around_one_point():
     def spike(x, y):
         return 10_000_000 if (x, y) == (-100_000_000, -100_000_000) else -10_000_000
@@ -76,4 +84,5 @@ def the_largest_area_is_refined_around_one_point():
 
 a_cone_gives_circles_under_a_tight_limit()
 hills_are_drawn_from_thousands_of_tiles()
+a_narrow_gully_is_followed_for_thousands_of_rounds()
 the_largest_area_is_refined_around_one_point()
