@@ -39,8 +39,6 @@ pub fn run(job: Job) -> Survey {
     invariant every Archive.fetch(earlier) returned _ { handled.has(earlier) }
 
     for tile in wanted {
-      invariant every Archive.fetch(earlier) returned _ { handled.has(earlier) }
-
       if handled.has(tile) { continue }
       handled.add(tile)
       if failures_in_a_row == max_failures_in_a_row {
