@@ -2,7 +2,8 @@
 
 ## Open questions
 - **Which archive?** The spec names no archive and no protocol, so the tool has a small one of its
-  own, in which the archive states its limit and serves tiles.
+  own, in which the archive states its limit and serves tiles (README.md). Another archive needs
+  changes in src/archive.stet.
 - **What is a "long" edge?** The spec doesn't say. It's one longer than `--long-edge`, which is 10 m
   by default. It isn't derived from the smallest tile size, because the spec has those as two
   separate reasons to stop.
@@ -10,6 +11,9 @@
   literally, even after a 429 or a lost reply. The tile's area gets a note instead.
 - **Should a point that's exactly on a level cause refinement?** By the spec's strict test it
   doesn't, so a contour that runs exactly through coarse points is drawn from those alone.
+- **Do two runs at once have to share the limit?** They don't share a count, so together they can
+  exceed it. A run that starts after another has ended does allow for its requests, by `used`.
+  Asking for the limit is taken to be free, since it has to be done before the limit is known.
 
 ## Rules that must always hold
 1. No window of time sees more of my requests than the archive's stated limit.
@@ -20,3 +24,24 @@
 5. Every contour segment ends on triangle edges whose elevations bracket its level.
 6. Contours don't break where coarse and fine tiles meet.
 7. Wherever refinement stopped early or points are missing, a note says so.
+
+## Other rules
+- The coarse tiles start at the area's south-west corner. Their size is the smallest size, doubled
+  until four of them span the longer side. A hill that falls between their points isn't found.
+- Refining asks only for those quarters of a tile that the edge crosses. An edge on the border
+  between two tiles refines both.
+- Segments aren't clipped, so they may pass the area's north and east sides by less than one cell.
+- In drawing, a point that's exactly on a level counts as above it. So a ridge that's exactly on a
+  level is drawn once in each direction, and a valley floor or a lone peak isn't drawn.
+- A segment has the higher ground on its left. Its ends are rounded to a centimetre, and it's left
+  out if they're then the same.
+- If two tiles disagree about a point, the first reading is used.
+- A cell with a corner that wasn't surveyed has no contours, and isn't refined.
+- Requests go one at a time, each on a new connection with 30 s to finish. Redirects aren't followed.
+- After a 429 or a 503, the tool pauses for a whole window, or for Retry-After if that's longer, up
+  to a day.
+- After a 5xx or no reply, it pauses for 30 s, in case that request is still on its way. One that
+  reaches the archive even later could break rule 1.
+- The map is printed at the end, and nothing is saved, so a run that's interrupted starts over.
+- The area's coordinates must be within 100,000 km of zero, and elevations and levels within 100 km.
+  A tile with an elevation beyond that counts as failed.
