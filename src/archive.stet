@@ -14,13 +14,18 @@ const timeout = 30s
 const longest_lateness = 30s
 
 pub type HttpArchive { api: web.Client, pace: Pace }
+  // The client would send a GET again by itself if it had a `retry`, or if a reused connection
+  // closed. Either would request a tile twice, and without counting it.
+  claim @api.retry is none and never_reuses_connections(@api.network)
+
+spec fn never_reuses_connections(network: web.Network?) -> Bool {
+  network is some(settings) and settings.reuse is some(:never) and settings.channel is none
+}
 
 data TileReply is Json { elevations: Readings }
 
 // Asks the archive for its limit.
 pub fn connect(site: web.Site) -> HttpArchive {
-  // The client has no `retry`, and reuses no connection, since it would send a GET again by itself
-  // if a reused one closed. Either would request a tile twice, and without counting it.
   api = web.Client { site, timeout, network: web.Network { reuse: :never } }
   HttpArchive { api, pace: Pace(api.get_json<StatedLimit>("/limit")) }
 }
@@ -32,6 +37,10 @@ pub HttpArchive is Archive {
     claim before web.Client.send(_, _, _) { Pace.wait_for_room returned _ }
     claim after web.Client.send(_, _, _) returned _ { Pace.count_request called }
     claim never uses web.Http except [web.Client.send]
+
+    // The client doesn't turn that request into several, by trying again or following a redirect.
+    claim web.Http.send.calls.size <= 1
+    claim before web.Http.send(_, _, request) { request.max_redirects == 0 }
 
     @pace.wait_for_room() catch _ { return :failed }
     readings = @request(tile) catch e {

@@ -83,6 +83,19 @@ test "a reply that isn't a tile fails, and still counts toward the limit" {
   expect 1000 < seen.gap_ms() < 1100
 }
 
+test "a redirect isn't followed, even to a tile that the archive would deliver" {
+  status = each(301, 302, 303, 307, 308)
+  location = each("/tile?x=0&y=-16&size=8", "/tile?x=99&y=-16&size=8")
+  moved = test_peers.send(
+    5,
+    "HTTP/1.1 {status} Moved\r\nlocation: {location}\r\ncontent-length: 0\r\n\r\n",
+  )
+  seen = exchange(three_a_second, 3, i => if i == 1 { [moved] } else { good_reply(5) })
+  expect seen.delivered == [true, false, true]
+  expect seen.arrivals.map(arrival => arrival.path)
+    == [0, 8, 16].map(x => "/tile?x={x}&y=-16&size=8")
+}
+
 test "a 429 pauses the next tile for a window, or for its Retry-After" {
   (header, pause_ms) = each(("", 1000), ("retry-after: 90\r\n", 90_000))
   busy = test_peers.send(5, "HTTP/1.1 429 Slow Down\r\n{header}content-length: 0\r\n\r\n")
