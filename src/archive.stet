@@ -53,14 +53,33 @@ pub HttpArchive is Archive {
 }
 
 fn HttpArchive.request(edit self, tile: Tile) -> Readings fails error.Error {
-  call = web.Request {}
-  outcome = @api.send("/tile?x={tile.x}&y={tile.y}&size={tile.size}", call)
-  @pace.count_request(lateness: if may_still_arrive(outcome) { longest_lateness } else { 0s })
-  if outcome is :response(response) and response.status is 429 | 503 {
-    @pace.back_off(response.retry_after(Clock.now()))
+  // A request that may still be on its way is given 30 s more to arrive.
+  claim before Pace.count_request(lateness: allowed) {
+    every web.Client.send(_, _, _) returned reply { is_settled(reply) or allowed >= 30s }
   }
 
+  // An archive that says it's overloaded is left alone.
+  claim after web.Client.send(_, _, _) returned reply {
+    if reply.status() is some(429 | 503) { Pace.back_off called }
+  }
+
+  // `truncate_body` keeps the Retry-After of a refusal whose body breaks off.
+  call = web.Request { truncate_body: true }
+  outcome = @api.send("/tile?x={tile.x}&y={tile.y}&size={tile.size}", call)
+  @pace.count_request(lateness: if may_still_arrive(outcome) { longest_lateness } else { 0s })
+  if outcome.status() is some(429 | 503) { @pace.back_off(retry_after(outcome)) }
+
   outcome.require_success(call).parse_json<TileReply>().elevations
+}
+
+fn retry_after(outcome: web.SendResult) -> Duration? {
+  :response(response) = outcome else return none
+  response.retry_after(Clock.now())
+}
+
+// Says that the request was never sent, or that the archive itself has answered it.
+spec fn is_settled(outcome: web.SendResult) -> Bool {
+  outcome is :not_sent(_) | :invalid(_) or (outcome.status() is some(status) and status < 500)
 }
 
 // A 5xx may come from a gateway that gave up waiting for the archive.

@@ -110,6 +110,56 @@ test "a request that gets no reply is given time to arrive" {
   expect 59_900 < seen.gap_ms() < 60_100
 }
 
+// A reply that promises a longer body than it has breaks off when the connection closes.
+fn refusal(status: Int, headers: Str, breaks_off: Bool) -> List<Step> {
+  length = if breaks_off { 99 } else { 2 }
+  text = "HTTP/1.1 {status} No\r\n{headers}content-length: {length}\r\n\r\nno"
+  [test_peers.send(5, text), Step { action: :close }]
+}
+
+test "each kind of refusal has its pause, whether or not its body arrives" {
+  // The window is longer than the pause for a late request, so that the two can be told apart.
+  limit = `{"requests":3,"window_ms":40000,"used":0}`
+  retry_after = "retry-after: 90\r\n"
+  (status, headers, pause_ms) = each(
+    (404, retry_after, 0),
+    (499, "", 0),
+    (429, "", 40_000),
+    (429, "retry-after: 1\r\n", 40_000),
+    (429, retry_after, 90_000),
+    (500, "", 30_000),
+    (502, "", 30_000),
+    (504, "", 30_000),
+    (599, "", 30_000),
+    (503, "", 40_000),
+    (503, retry_after, 90_000),
+  )
+  reply = refusal(status, headers, breaks_off: each(false, true))
+  seen = exchange(limit, 2, i => if i == 0 { reply } else { good_reply(5) })
+  expect seen.delivered == [false, true] and seen.arrivals.size == 2
+  expect pause_ms < seen.gap_ms() < pause_ms + 100
+}
+
+test "a 429 pauses the next tile even if its headers are too large to read" {
+  reply = refusal(429, "padding: {"x".repeat(300_000)}\r\n", false)
+  seen = exchange(three_a_second, 2, i => if i == 0 { reply } else { good_reply(5) })
+  expect seen.delivered == [false, true] and 1000 < seen.gap_ms() < 1100
+}
+
+test "a request that may arrive late takes up room for a window after that" {
+  reply = each(refusal(503, "", false), refusal(504, "", false), [Step { action: :reset }])
+  limit = `{"requests":1,"window_ms":1000,"used":0}`
+  seen = exchange(limit, 2, i => if i == 0 { reply } else { good_reply(5) })
+  expect seen.delivered == [false, true] and seen.arrivals.size == 2
+  expect 31_000 < seen.gap_ms() < 31_100
+}
+
+test "a tile whose body breaks off fails, even if what arrived is a whole tile" {
+  body = tile_body(121, "5")
+  cut = test_peers.send(5, "HTTP/1.1 200 OK\r\ncontent-length: {body.size + 1}\r\n\r\n{body}")
+  expect exchange(three_a_second, 1, _ => [cut, Step { action: :close }]).delivered == [false]
+}
+
 test "no tile is requested unless the archive states a usable limit" {
   limit = each("", "\{}", `{"requests":0,"window_ms":1000,"used":0}`)
   expect exchange(limit, 1, _ => good_reply(5)) == Exchange { delivered: [], arrivals: [] }
