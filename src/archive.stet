@@ -53,6 +53,8 @@ pub HttpArchive is Archive {
 }
 
 fn HttpArchive.request(edit self, tile: Tile) -> Readings fails error.Error {
+  proved require @pace.cleared_at is not none
+
   // A request that may still be on its way is given 30 s more to arrive.
   claim before Pace.count_request(lateness: allowed) {
     every web.Client.send(_, _, _) returned reply { is_settled(reply) or allowed >= 30s }

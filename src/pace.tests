@@ -1,7 +1,7 @@
 const two_a_second = StatedLimit { requests: 2, window_ms: 1000, used: 0 }
 
 // Returns how long the next request has to wait, to the nearest tenth of a second.
-fn Pace.next_wait(self) -> Duration {
+fn Pace.next_wait(edit self) -> Duration {
   start = Clock.monotonic()
   @wait_for_room()
   100ms * (((Clock.monotonic() - start).ms() + 50) / 100)
@@ -25,6 +25,37 @@ test "backing off lasts a window, or as long as the archive asks" {
   var pace = Pace(two_a_second)
   pace.back_off(asked_for)
   expect pace.next_wait() == expected
+}
+
+test "a long window allows for an archive whose clock is a thousandth slower than ours" {
+  var pace = Pace(StatedLimit { requests: 1, window_ms: 3_600_000, used: 0 })
+  pace.wait_for_room()
+  pace.count_request()
+  expect pace.next_wait() == 1h + 3.6s
+}
+
+// Past 4,096 requests, a Window counts those that are close in time together.
+test "a large limit is used in full, and never exceeded" {
+  requests = each(4096, 4097, 10_000)
+  (window, reply_time) = each((1s, 0s), (1m, 3ms), (1h, 170ms))
+  used = each(0, 1000)
+  var pace = Pace(StatedLimit { requests, window_ms: window.ms(), used })
+  var arrivals = List.filled(used, Clock.monotonic())
+  for i in 0..(2 * requests + 100) {
+    ready_at = Clock.monotonic()
+    pace.wait_for_room()
+    now = Clock.monotonic()
+    if arrivals.get(arrivals.size - requests) is some(a_limit_ago) {
+      expect now - a_limit_ago > window + window / 1000 + 1ms
+      expect now == ready_at or now - a_limit_ago < window + window / 100
+    } else {
+      expect now == ready_at
+    }
+
+    arrivals.push(now)
+    sleep(reply_time * (i % 3))
+    pace.count_request()
+  }
 }
 
 test "any limit that the archive can state is usable" (stated: StatedLimit) {
