@@ -26,6 +26,11 @@ data TileReply is Json { elevations: Readings }
 
 // Asks the archive for its limit.
 pub fn connect(site: web.Site) -> HttpArchive {
+  claim web.Http.send.calls.size <= 1
+  claim if succeeds {
+    last web.Client.get_json<StatedLimit> returned stated and result.pace.history.stated == stated
+  }
+
   api = web.Client { site, timeout, network: web.Network { reuse: :never } }
   HttpArchive { api, pace: Pace(api.get_json<StatedLimit>("/limit")) }
 }
@@ -37,6 +42,10 @@ pub HttpArchive is Archive {
     claim before web.Client.send(_, _, _) { Pace.wait_for_room returned _ }
     claim after web.Client.send(_, _, _) returned _ { Pace.count_request called }
     claim never uses web.Http except [web.Client.send]
+
+    // The request joins the same history as the earlier ones, which Pace keeps within the limit.
+    claim Pace.wait_for_room.calls.size == 1
+    claim @pace.history.follows((old @pace).history, web.Client.send.calls.size)
 
     // The client doesn't turn that request into several, by trying again or following a redirect.
     claim web.Http.send.calls.size <= 1

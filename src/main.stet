@@ -38,7 +38,14 @@ type WantedLevels = List<Elevation> where it.size > 0
 const exit_no_map = 1
 const exit_tiles_missing = 3
 
+// The limit is asked for once, and every other request is a fetch by the one survey. So what's
+// proved of a survey and of its pace holds for the whole run.
+claim never uses web.Http except [archive.connect, archive.HttpArchive.fetch]
+claim never uses Archive except [survey.run]
+
 fn main() -> u8 {
+  claim archive.connect.calls.size <= 1 and survey.run.calls.size <= 1
+
   options = cli.read<Options>("contours") catch e { return cli.report(e) }
   url = settings.parse_url(options.archive.setting())
     else return cli.report(cli.invalid("contours", "--archive has to be an http or https URL"))

@@ -63,6 +63,13 @@ spec fn History.plus(self, earliest: Int, latest: Int) -> History {
   History { ..self, requests: @requests + [Span { earliest, latest }] }
 }
 
+// Says that this is the `earlier` history with `added` more requests.
+pub spec fn History.follows(self, earlier: History, added: Int) -> Bool {
+  (@stated, @stated_at) == (earlier.stated, earlier.stated_at)
+    and @requests.size == earlier.requests.size + added
+    and every i, span in earlier.requests { @requests[i] == span }
+}
+
 pub data Interrupted {}
 
 // The archive doesn't say when the used requests were made, so they count as made just now.
