@@ -39,9 +39,10 @@
 - A cell with a corner that wasn't surveyed has no contours, and isn't refined.
 - Requests go one at a time, each on a new connection with 30 s to finish. Redirects aren't followed.
 - After a 429 or a 503, the tool pauses for a whole window, or for Retry-After if that's longer, up
-  to a day.
-- After a 5xx or no reply, it pauses for 30 s, in case that request is still on its way. One that
-  reaches the archive even later could break rule 1.
+  to a day. It does so even if the rest of that reply breaks off.
+- After a 5xx or no reply, it pauses for 30 s, in case that request is still on its way. If that was
+  the last request, it prints the map and then pauses before it exits, so that the next run's `used`
+  includes it. One that reaches the archive even later could break rule 1.
 - The map is printed at the end, and nothing is saved, so a run that's interrupted starts over.
 - The area's coordinates must be within 100,000 km of zero, and elevations and levels within 100 km.
   A tile with an elevation beyond that counts as failed.

@@ -61,6 +61,12 @@ pub HttpArchive is Archive {
   }
 }
 
+// Call this before exiting. The next run learns of our requests from the archive's `used`, which
+// would leave out one that's still on its way.
+pub fn HttpArchive.finish(self) {
+  @pace.wait_for_arrivals() catch _ {}  // It only fails if the program is being stopped.
+}
+
 fn HttpArchive.request(edit self, tile: Tile) -> Readings fails error.Error {
   proved require @pace.cleared_at is not none
 

@@ -65,7 +65,9 @@ fn main() -> u8 {
       return io.report(exit_no_map, "contours: can't get the archive's limit: {e}")
     }
 
-    print_map(with Archive = edit source { survey.run(job) }, job)
+    exit_code = print_map(with Archive = edit source { survey.run(job) }, job)
+    source.finish()
+    exit_code
   }
 }
 

@@ -7,9 +7,17 @@ import server/scenarios {
 with scenarios
 
 // The ground rises 10 cm for each metre to the east. The limit is two tiles in ten seconds.
-shared type SlopeArchive { tiles: List<Text> = [], arrivals: List<MonotonicTime> = [] }
+shared type SlopeArchive {
+  tiles: List<Text> = [],
+  arrivals: List<MonotonicTime> = [],
+  held_up: Int? = none,  // A gateway gives up on the request with this number, which arrives later.
+}
 
-fn SlopeArchive.used(self, now: MonotonicTime) -> Int { @arrivals.count(time => now - time <= 10s) }
+fn SlopeArchive.used(self, now: MonotonicTime) -> Int {
+  @arrivals.count(time => 0s <= now - time <= 10s)
+}
+
+fn SlopeArchive.hold_up(edit self, request_number: Int) { @held_up = request_number }
 
 SlopeArchive is Peers {
   fn respond(edit self, request: PeerRequest) -> FakeResponse {
@@ -24,7 +32,9 @@ SlopeArchive is Peers {
     (x, y, size) = (number(request, "x"), number(request, "y"), number(request, "size"))
     expect used < 2 and not @tiles.has("{x} {y} {size}")
     @tiles.push("{x} {y} {size}")
-    @arrivals.push(now)
+    is_held_up = @held_up == @arrivals.size
+    @arrivals.push(if is_held_up { now + 25s } else { now })
+    if is_held_up { return FakeResponse { status: 504 } }
 
     elevations = List.filled_by(121, i => x * 10 + i % 11 * size)
     FakeResponse { body: json.object().put("elevations", elevations).finish() }
@@ -76,6 +86,16 @@ test "a run that follows another stays within the limit" {
   with_archive(() => {
     expect contours(strip) == contours(strip)
     expect Peers.arrivals.size == 12
+  })
+}
+
+test "a run stays within the limit even if the last request of the one before arrives late" {
+  with_archive(() => {
+    Peers.hold_up(5)
+    first = contours(strip)
+    expect first.exit_code == 3 and first.stdout.contains("request_failed")
+    expect contours(strip).exit_code == 0 and Peers.arrivals.size == 12
+    for time in Peers.arrivals { expect Peers.used(time) <= 2 }
   })
 }
 

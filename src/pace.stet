@@ -18,6 +18,7 @@ pub type Pace {
   limit: WindowLimit,
   window: Window,
   resumes_at: MonotonicTime,
+  all_arrived_by: MonotonicTime,
   pub readonly history: ProofOnly<History>,
   // When room was last found, until it's used.
   pub readonly cleared_at: ProofOnly<Int?> = proof_only(none),
@@ -25,7 +26,10 @@ pub type Pace {
   // No window, wherever it starts, can see more requests than the archive allows.
   claim every start: Int { @history.is_within_limit(start) }
 
-  // The rest is why that stays true. The Window never counts less than the history does.
+  // No request is still on its way after `all_arrived_by`.
+  claim every span in @history.requests { span.latest <= micros_of(@all_arrived_by) }
+
+  // The rest is why the limit holds. The Window never counts less than the history does.
   claim @limit.n == @history.stated.requests and @limit.per.micros() > @history.window_length()
   claim @window.is_well_formed(@limit) and @window.last_seen_micros() <= micros_of(@resumes_at)
   claim every t: Int {
@@ -91,7 +95,7 @@ pub fn Pace.new(stated: StatedLimit) -> Pace {
 
   proof take_is_counted(Window.new(), window, limit, now, used)
   spec history = History { stated, stated_at: micros_of(now), requests: [] }
-  Pace { limit, window, resumes_at: now, history: proof_only(history) }
+  Pace { limit, window, resumes_at: now, all_arrived_by: now, history: proof_only(history) }
 }
 
 pub fn Pace.wait_for_room(edit self) {
@@ -141,6 +145,7 @@ pub fn Pace.count_request(edit self, lateness: Duration = 0s) {
   proof one_more_fits(@history, earliest, latest)
 
   @resumes_at = max(@resumes_at, arrived_by)
+  @all_arrived_by = max(@all_arrived_by, arrived_by)
   @history = proof_only(@history.plus(earliest, latest))
   @cleared_at = proof_only(none)
 }
@@ -155,6 +160,9 @@ pub fn Pace.back_off(edit self, asked_for: Duration?) {
   pause = max(@limit.per, asked_for else 0s)
   @resumes_at = max(@resumes_at, Clock.monotonic() + pause)
 }
+
+// Waits until no request can still be on its way.
+pub fn Pace.wait_for_arrivals(self) { sleep(@all_arrived_by - Clock.monotonic()) }
 
 fn sleep(time: Duration) {
   if time > 0s and tasks.sleep(time) is not :woke { fail Interrupted {} }

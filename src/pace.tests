@@ -27,6 +27,18 @@ test "backing off lasts a window, or as long as the archive asks" {
   expect pace.next_wait() == expected
 }
 
+test "the wait before exiting is for a late request, and not for a full window or a back-off" {
+  lateness = each(0s, 30s)
+  var pace = Pace(StatedLimit { requests: 1, window_ms: 60_000, used: 0 })
+  pace.wait_for_room()
+  pace.count_request(lateness)
+  pace.back_off(1h)
+
+  start = Clock.monotonic()
+  pace.wait_for_arrivals()
+  expect lateness <= Clock.monotonic() - start <= lateness + 1ms
+}
+
 test "a long window allows for an archive whose clock is a thousandth slower than ours" {
   var pace = Pace(StatedLimit { requests: 1, window_ms: 3_600_000, used: 0 })
   pace.wait_for_room()
