@@ -1,0 +1,329 @@
+// Runs surveys of drawn ground, with gaps and failures, and compares the requests and the printed
+// map with a slow, plain model of the rules. The model works from what the archive served. It
+// shares only the coarse grid and the cutting of one outline into triangles with the real code.
+import json
+import ./geojson
+import ./levels { Elevation, sorted_levels }
+import ./survey { Archive, Job }
+import ./terrain { Readings }
+import ./tiles { Area, Place, Tile }
+import ./triangles { Point, Triangle, triangulate }
+
+type Smallest = Int where 1 <= it <= 12
+type LongEdge = Int where 1 <= it <= 2
+type Side = Int where 1 <= it <= 20
+
+table Often  | per_thousand: Int {
+  not_at_all | 0
+  rarely     | 3
+  sometimes  | 60
+  mostly     | 600
+}
+
+// `width` and `height` are in smallest tiles.
+data World {
+  seed: u16,
+  smallest: Smallest,
+  long_edge: LongEdge,
+  width: Side,
+  height: Side,
+  gaps: Often,
+  failures: Often,
+  tiles_disagree: Bool,
+}
+
+fn World.job(self) -> Job {
+  (east, north) = (@width * @smallest - 7, @height * @smallest + 3)
+  area = Area { west: -7, south: 3, east, north }
+  Job { area, levels: sorted_levels([905, 970]), smallest: @smallest, long_edge: @long_edge }
+}
+
+// Returns a number from 0 to 999 that depends on its arguments in no simple way.
+fn World.noise(self, a: Int, b: Int, c: Int) -> Int {
+  mixed = (a * 7919 + b * 104_729 + c * 31 + @seed).floor_mod(1_000_003)
+  mixed * mixed % 1_000_003 % 1000
+}
+
+// A rough hill, far above 0, whose gentle sides put many points exactly on a level.
+fn World.reading(self, place: Place, tile: Tile) -> Elevation? {
+  source = if @tiles_disagree { tile.size } else { 0 }
+  if @noise(place.x, place.y, source) < @gaps.per_thousand { return none }
+
+  east = (place.x + 700) / (@smallest * 10) - Int(@seed) % (@width * 10)
+  north = (place.y - 300) / (@smallest * 10) - Int(@seed) / 7 % (@height * 10)
+  1000 - 2 * (east * east + north * north).isqrt() + @noise(place.y, place.x, source) % 3
+}
+
+fn place_in(tile: Tile, column: Int, row: Int) -> Place {
+  Place { x: tile.x * 100 + column * tile.size * 10, y: tile.y * 100 + row * tile.size * 10 }
+}
+
+data Served { tile: Tile, readings: Readings? }
+type WorldArchive { world: World, served: List<Served> = [] }
+
+WorldArchive is Archive {
+  fn fetch(edit self, tile: Tile) -> Archive.fetch {
+    if @world.noise(tile.x, tile.y, tile.size) < @world.failures.per_thousand {
+      @served.push(Served { tile, readings: none })
+      return :failed
+    }
+
+    readings = List.filled_by(121, i => @world.reading(place_in(tile, i % 11, i / 11), tile))
+    @served.push(Served { tile, readings })
+    :delivered(readings)
+  }
+}
+
+// A map, as it's read back from the GeoJSON. A note is its reason and its tile's corners.
+data Line { level: Int, from: Place, to: Place }
+data Drawing { lines: List<Line> = [], notes: List<(Text, Place, Place)> = [] }
+
+fn Drawing.note(edit self, reason: Str, tile: Tile) {
+  @notes.push_unique((reason, place_in(tile, 0, 0), place_in(tile, 10, 10)))
+}
+
+fn read_place(position: json.Node) -> Place {
+  [x, y] = position.items()
+      .map(metres => metres.json().replace(".", "").to_int() else panic("a number"))
+    else panic("a position has two numbers")
+  Place { x, y }
+}
+
+fn read_drawing(text: Str) -> Drawing {
+  var drawing = Drawing {}
+  document = json.parse(text)
+  for feature in document.at("features").items() {
+    coordinates = feature.at("geometry").at("coordinates").items().list()
+    if feature.at("properties").at("level_cm").json().to_int() is some(level) {
+      drawing.lines.push(Line {
+        level,
+        from: read_place(coordinates[0]),
+        to: read_place(coordinates[1]),
+      })
+    } else {
+      ring = coordinates[0].items().map(corner => read_place(corner))
+      drawing.notes.push(
+        (feature.at("properties").at("reason").json().trim_chars(`"`), ring[0], ring[2])
+      )
+    }
+  }
+
+  drawing
+}
+
+type Model {
+  job: Job,
+  delivered: Set<Tile> = Set(),
+  readings: Map<Place, Elevation?> = Map(),
+  drawing: Drawing = Drawing {},
+  holes: List<(Place, Place)> = [],  // Rectangles that can have no contours.
+}
+
+data ModelCell { tile: Tile, quarter: Tile?, low: Place, high: Place, triangles: List<Triangle>? }
+
+fn Model.cells(self) -> List<ModelCell> {
+  Area { west, south, east, north } = @job.area
+  var cells = List<ModelCell>()
+  for tile in @delivered {
+    half = tile.size / 2
+    for i in 0..100 {
+      (column, row) = (i % 10, i / 10)
+      quarter: Tile? = if tile.size == @job.smallest {
+        none
+      } else {
+        Tile { x: tile.x + column / 5 * half, y: tile.y + row / 5 * half, size: half }
+      }
+
+      if quarter is some(finer) and @delivered.has(finer) { continue }
+      (low, high) = (place_in(tile, column, row), place_in(tile, column + 1, row + 1))
+      if max(low.x, west * 100) >= min(high.x, east * 100) { continue }
+      if max(low.y, south * 100) >= min(high.y, north * 100) { continue }
+      cells.push(ModelCell { tile, quarter, low, high, triangles: @triangles(low, high) })
+    }
+  }
+
+  cells
+}
+
+// Walks around the cell, and looks at every place where even the smallest tile could have a point.
+fn Model.triangles(self, low: Place, high: Place) -> List<Triangle>? {
+  step = @job.smallest * 10
+  var outline = List<Point>(), place = low
+  for (east, north) in [(step, 0), (0, step), (-step, 0), (0, -step)] {
+    for i in 0..((high.x - low.x) / step) {
+      if @readings.get(place) is some(some(elevation)) {
+        outline.push(Point { place, elevation })
+      } else if i == 0 {
+        return none
+      }
+
+      place = Place { x: place.x + east, y: place.y + north }
+    }
+  }
+
+  triangulate(outline)
+}
+
+fn sides(triangle: Triangle) -> [(Point, Point); 3] {
+  [(triangle.a, triangle.b), (triangle.b, triangle.c), (triangle.c, triangle.a)]
+}
+
+fn Model.has_long_straddling_edge(self, cell: ModelCell) -> Bool {
+  for triangle in cell.triangles else [] {
+    for (from, to) in sides(triangle) {
+      length_squared = (to.place.x - from.place.x).pow(2) + (to.place.y - from.place.y).pow(2)
+      if length_squared > 10_000 * @job.long_edge * @job.long_edge
+          and @job.levels.any(level => (from.elevation - level) * (to.elevation - level) < 0) {
+        return true
+      }
+    }
+  }
+
+  false
+}
+
+// Checks that each round asked for exactly the tiles that the mesh then called for, in any order.
+fn Model.replay(edit self, served: [Served]) {
+  var wanted = Set.of(@job.area.coarse_tiles(@job.smallest)), handled = Set<Tile>(), next = 0
+  while not wanted.is_empty() {
+    handled.add_all(wanted)
+    while not wanted.is_empty() and not has_given_up(served[..next]) {
+      expect next < served.size and wanted.has(served[next].tile)
+      _ = wanted.swap_remove(served[next].tile)
+      @receive(served[next])
+      next += 1
+    }
+
+    for tile in wanted { @drawing.note("not_requested", tile) }
+    wanted.clear()
+    for cell in @cells() {
+      quarter = cell.quarter else continue
+      if not handled.has(quarter) and @has_long_straddling_edge(cell) { wanted.add(quarter) }
+    }
+  }
+
+  expect next == served.size
+}
+
+fn has_given_up(served: [Served]) -> Bool {
+  served.last_items(5).count(each => each.readings is none) == 5
+}
+
+fn Model.receive(edit self, served: Served) {
+  readings = served.readings else return @drawing.note("request_failed", served.tile)
+  @delivered.add(served.tile)
+  for i, reading in readings {
+    _ = @readings.get_or_insert(place_in(served.tile, i % 11, i / 11), reading)
+  }
+}
+
+fn Model.draw(edit self) {
+  for tile in @job.area.coarse_tiles(@job.smallest) {
+    if not @delivered.has(tile) { @holes.push((place_in(tile, 0, 0), place_in(tile, 10, 10))) }
+  }
+
+  for cell in @cells() {
+    if cell.triangles is none {
+      @drawing.note("no_data", cell.tile)
+      @holes.push((cell.low, cell.high))
+    } else if cell.quarter is none and @has_long_straddling_edge(cell) {
+      @drawing.note("smallest_size", cell.tile)
+    }
+
+    for triangle in cell.triangles else [] {
+      for level in @job.levels {
+        if line_in(triangle, level) is some(line) { @drawing.lines.push(line) }
+      }
+    }
+  }
+}
+
+fn line_in(triangle: Triangle, level: Int) -> Line? {
+  var from: Place? = none, to: Place? = none
+  for (start, end) in sides(triangle) {
+    if end.elevation < level <= start.elevation { from = place_of_level(start, end, level) }
+    if start.elevation < level <= end.elevation { to = place_of_level(start, end, level) }
+  }
+
+  if from == to { none } else { Line { level, from: try from, to: try to } }
+}
+
+// Averages the two ends, each weighted by how far the other is from the level.
+fn place_of_level(a: Point, b: Point, level: Int) -> Place {
+  (weight_a, weight_b) = ((b.elevation - level).abs(), (a.elevation - level).abs())
+  Place {
+    x: nearest(a.place.x * weight_a + b.place.x * weight_b, weight_a + weight_b),
+    y: nearest(a.place.y * weight_a + b.place.y * weight_b, weight_a + weight_b),
+  }
+}
+
+fn nearest(sum: Int, weight: Int) -> Int {
+  (F64(sum) / F64(weight) + 0.5).floor().to_int() else panic("a place is a small number")
+}
+
+// A contour may only end at the area's edge, or where there's no data.
+fn Model.may_end_at(self, place: Place) -> Bool {
+  Area { west, south, east, north } = @job.area
+  not (west * 100 < place.x < east * 100 and south * 100 < place.y < north * 100)
+    or @holes.any(((low, high)) => low.x <= place.x <= high.x and low.y <= place.y <= high.y)
+}
+
+fn check(world: World) -> Drawing {
+  job = world.job()
+  var archive = WorldArchive { world }, model = Model { job }, text = ""
+  finished = with Archive = edit archive { survey.run(job) }
+  _ = geojson.write(finished, job.levels, bytes => text.add(bytes.utf8_lossy()))
+  printed = read_drawing(text)
+
+  model.replay(archive.served)
+  model.draw()
+  expect Set.of(printed.notes) == Set.of(model.drawing.notes)
+  expect printed.notes.size == model.drawing.notes.size
+  expect Set.of(printed.lines) == Set.of(model.drawing.lines)
+  expect printed.lines.size == model.drawing.lines.size
+
+  var balance = Map<(Int, Place), Int>()
+  for line in printed.lines {
+    balance.get_or_insert((line.level, line.from), 0) += 1
+    balance.get_or_insert((line.level, line.to), 0) -= 1
+  }
+
+  for (_, place), loose_ends in balance { expect loose_ends == 0 or model.may_end_at(place) }
+
+  printed
+}
+
+test "the requests, segments and notes are the model's, and contours join up" (world: World) {
+  set_time_limit(120s)
+  _ = check(world)
+}
+
+// Drawn worlds lean toward small ones, so these make sure of deep refinement and every kind of
+// note.
+test "the same holds in large worlds" {
+  set_time_limit(120s)
+  var reasons = Set<Text>()
+  for i, (gaps, failures) in [
+    (Often.not_at_all, Often.not_at_all),
+    (:rarely, :sometimes),
+    (:sometimes, :not_at_all),
+    (:rarely, :mostly),
+  ] {
+    for smallest in [5, 9] {
+      world = World {
+        seed: u16(4321 * i + smallest),
+        smallest,
+        long_edge: 1,
+        width: 19,
+        height: 17,
+        gaps,
+        failures,
+        tiles_disagree: smallest == 5,
+      }
+
+      for (reason, _, _) in check(world).notes { reasons.add(reason) }
+    }
+  }
+
+  expect reasons == Set.of(["smallest_size", "no_data", "request_failed", "not_requested"])
+}
