@@ -32,11 +32,16 @@ pub fn run(job: Job) -> Survey {
   // No tile is requested twice.
   claim before Archive.fetch(tile) { Archive.fetch(tile) never called }
 
+  // No tile is below the smallest size.
+  claim before Archive.fetch(tile) { tile.size >= job.smallest }
+
   var terrain = Terrain(job.area, job.smallest), notes = List<Note>()
   var handled = Set<Tile>(), request_count = 0, failures_in_a_row = 0
   var wanted = job.area.coarse_tiles(job.smallest)
   while wanted.any(tile => not handled.has(tile)) {
     invariant every Archive.fetch(earlier) returned _ { handled.has(earlier) }
+    invariant terrain.smallest == job.smallest
+    invariant every tile in wanted { tile.size >= job.smallest }
 
     for tile in wanted {
       if handled.has(tile) { continue }
@@ -68,6 +73,8 @@ pub fn run(job: Job) -> Survey {
 // This looks only near the last round's tiles. A narrow ridge or gully is found one tile at a time,
 // so there can be as many rounds as tiles, and a pass over the whole mesh for each is too slow.
 fn tiles_to_refine(terrain: Terrain, last_round: [Tile], job: Job) -> List<Tile> {
+  claim every tile in result { tile.size >= terrain.smallest }
+
   var wanted = Set<Tile>()
   terrain.each_cell_near(last_round, cell => {
     if cell.denser is some(tile) and needs_detail(cell, job) { wanted.add(tile) }
@@ -88,7 +95,26 @@ fn notes_on(terrain: Terrain, job: Job) -> List<Note> {
   notes.keys()
 }
 
+spec fn is_long_and_straddles(from: Point, to: Point, job: Job) -> Bool {
+  (east, north) = (to.place.x - from.place.x, to.place.y - from.place.y)
+  (low, high) = (min(from.elevation, to.elevation), max(from.elevation, to.elevation))
+  east * east + north * north > 10_000 * job.long_edge * job.long_edge
+    and any level in job.levels { low < level < high }
+}
+
+spec fn has_long_straddling_edge(cell: Cell, job: Job) -> Bool {
+  triangles = cell.triangles else return false
+  any triangle in triangles {
+    Triangle { a, b, c } = triangle
+    is_long_and_straddles(a, b, job)
+      or is_long_and_straddles(b, c, job)
+      or is_long_and_straddles(c, a, job)
+  }
+}
+
 fn needs_detail(cell: Cell, job: Job) -> Bool {
+  claim result == has_long_straddling_edge(cell, job)
+
   triangles = cell.triangles else return false
   triangles.any(triangle => {
     Triangle { a, b, c } = triangle
@@ -97,6 +123,8 @@ fn needs_detail(cell: Cell, job: Job) -> Bool {
 }
 
 fn is_too_coarse(from: Point, to: Point, job: Job) -> Bool {
+  claim result == is_long_and_straddles(from, to, job)
+
   longest = i128(job.long_edge * 100)
   distance_squared(from.place, to.place) > longest * longest
     and straddles(from.elevation, to.elevation, job.levels)

@@ -1,7 +1,7 @@
 import ./levels { Elevation }
 
 // Shapes of ground. They take and give centimetres.
-type Ground = flat | slope | gully | lake | rough(u8)
+type Ground = flat | slope | gully | lake | spike | rough(u8)
 
 fn Ground.elevation(self, x: Int, y: Int) -> Elevation? {
   match self {
@@ -9,6 +9,7 @@ fn Ground.elevation(self, x: Int, y: Int) -> Elevation? {
     :slope => x / 10
     :gully => min((y - 4000 - x / 8).abs(), 200)
     :lake => if x < 1000 and y < 1000 { none } else { 0 }
+    :spike => if x == 0 and y == 0 { 2000 } else { 0 }
     :rough(seed) => (x / 700 * (Int(seed) + 3) + y / 900 * 41 + x / 300 * (y / 500)).floor_mod(130)
   }
 }
@@ -66,6 +67,13 @@ test "refinement ends with no note once the straddling edges are short" {
   expect survey_of(Job { ..strip, long_edge: 12 }, FakeArchive { ground: :slope }).1 == coarse
 }
 
+test "an edge of exactly the long edge's length isn't long" {
+  // Only the two 8 m sides that meet at the spike straddle the level. No diagonal ends there.
+  expect survey_of(Job { ..strip, long_edge: 8 }, FakeArchive { ground: :spike }).1 == coarse
+  expect survey_of(Job { ..strip, long_edge: 7 }, FakeArchive { ground: :spike }).1
+    == coarse + [tile_at(0, 0, 40)]
+}
+
 test "a level that's exactly on the points isn't straddled" {
   expect survey_of(Job { ..strip, levels: [960] }, FakeArchive { ground: :slope }).1 == coarse
 }
@@ -94,7 +102,8 @@ test "a tile that arrives starts the count of failures again" {
 }
 
 test "a tile with points that weren't surveyed gets a note" {
-  (survey, _) = survey_of(strip, FakeArchive { ground: :lake })
+  // With 80 m, the tile is one of the smallest.
+  (survey, _) = survey_of(Job { ..strip, smallest: each(20, 80) }, FakeArchive { ground: :lake })
   expect survey.notes == [Note { tile: tile_at(0, 0, 80), reason: :no_data }]
 }
 

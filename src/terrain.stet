@@ -8,7 +8,7 @@ pub type Readings = List<Elevation?> where it.size == points_per_tile, "must hav
 
 pub type Terrain {
   area: Area,
-  smallest: Length,
+  pub readonly smallest: Length,
   fetched: Set<Tile> = Set(),
   readings: Map<Place, Elevation?> = Map(),
 }

@@ -29,6 +29,8 @@ pub data Tile { x: Int, y: Int, size: Length }
 // Returns the tiles of the coarse grid. Their size is `smallest` times a power of two, so that
 // halving them leads to exactly `smallest`.
 pub fn Area.coarse_tiles(self, smallest: Length) -> List<Tile> {
+  claim every tile in result { tile.size >= smallest }
+
   longer_side = max(@east - @west, @north - @south)
   var size = smallest
   while size * coarse_tiles_per_side < longer_side { size *= 2 }
