@@ -24,7 +24,7 @@ spec fn rises_through(low: Point, high: Point, level: Int, place: Place) -> Bool
 }
 
 // Going counterclockwise, a segment starts on an edge that falls, and ends on one that rises.
-spec fn ends_on_bracketing_edges(segment: Segment, triangle: Triangle) -> Bool {
+pub spec fn ends_on_bracketing_edges(segment: Segment, triangle: Triangle) -> Bool {
   Segment { level, from, to } = segment
   Triangle { a, b, c } = triangle
   starts = rises_through(b, a, level, from)

@@ -1,12 +1,20 @@
 // Writes a survey as a GeoJSON FeatureCollection, with one feature on each line.
 import json { Json }
-import ./contours { Segment, segments_in }
+import ./contours { Segment, ends_on_bracketing_edges, segments_in }
 import ./levels { Levels }
 import ./survey { Note, Survey }
 import ./tiles { Place, cells_per_side }
+import ./triangles { Triangle }
 
 // Adds the contour segments and then the notes, and returns the number of segments.
 pub fn write<E>(survey: Survey, levels: Levels, add: fn([u8]) fails E) -> Int {
+  // Each segment that's written is for a wanted level, and ends between points that were surveyed.
+  claim before segment_feature(segment) {
+    levels.has(segment.level) and any triangle: Triangle {
+      survey.terrain.has_corners_of(triangle) and ends_on_bracketing_edges(segment, triangle)
+    }
+  }
+
   add(`{"type":"FeatureCollection","features":[`)
 
   var separator = "\n", segment_count = 0

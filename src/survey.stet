@@ -35,6 +35,11 @@ pub fn run(job: Job) -> Survey {
   // No tile is below the smallest size.
   claim before Archive.fetch(tile) { tile.size >= job.smallest }
 
+  // The mesh only gets what the archive delivered, as the tile that it was delivered for.
+  claim before Terrain.add(_, tile, readings) {
+    last Archive.fetch(tile) returned :delivered(served) and served == readings
+  }
+
   var terrain = Terrain(job.area, job.smallest), notes = List<Note>()
   var handled = Set<Tile>(), request_count = 0, failures_in_a_row = 0
   var wanted = job.area.coarse_tiles(job.smallest)

@@ -22,8 +22,37 @@ pub data Cell {
 
 pub fn Terrain.new(area: Area, smallest: Length) -> Terrain { Terrain { area, smallest } }
 
+// Says that the archive gave this elevation for this place.
+pub spec fn Terrain.has_point(self, point: Point) -> Bool {
+  @readings.get(point.place) is some(some(elevation)) and elevation == point.elevation
+}
+
+pub spec fn Terrain.has_corners_of(self, triangle: Triangle) -> Bool {
+  @has_point(triangle.a) and @has_point(triangle.b) and @has_point(triangle.c)
+}
+
+// The archive serves 11 rows of 11 points, from south to north and each from west to east.
+spec fn is_reading_of(point: Point, tile: Tile, readings: Readings) -> Bool {
+  any i, reading in readings {
+    reading == point.elevation
+      and point.place.x == tile.x * 100 + i % 11 * tile.size * 10
+      and point.place.y == tile.y * 100 + i / 11 * tile.size * 10
+  }
+}
+
 // Where tiles disagree about a point, the first reading stays, so the mesh has no steps in it.
 pub fn Terrain.add(edit self, tile: Tile, readings: Readings) {
+  claim every point: Point {
+    if (old self).has_point(point) { @has_point(point) }
+  }
+
+  // No point is made up or moved.
+  claim every point: Point {
+    if @has_point(point) {
+      (old self).has_point(point) or is_reading_of(point, tile, readings)
+    }
+  }
+
   @fetched.add(tile)
   for i, reading in readings {
     place = tile.place(i % points_per_side, i / points_per_side)
@@ -73,6 +102,10 @@ fn Terrain.each_cell_of<E>(self, tile: Tile, visit: fn(Cell) fails E) {
 }
 
 fn Terrain.triangles_within(self, south_west: Place, north_east: Place) -> List<Triangle>? {
+  claim if result is some(triangles) {
+    every triangle in triangles { @has_corners_of(triangle) }
+  }
+
   south_east = Place { x: north_east.x, y: south_west.y }
   north_west = Place { x: south_west.x, y: north_east.y }
   corners = [south_west, south_east, north_east, north_west]
@@ -90,6 +123,8 @@ fn Terrain.triangles_within(self, south_west: Place, north_east: Place) -> List<
 // Adds, in order, the points that finer tiles have put on a cell's side. Each refinement halves the
 // spacing, so there are none unless there's a reading in the middle.
 fn Terrain.add_points_between(self, from: Place, to: Place, edit outline: List<Point>) {
+  claim every point in outline { (old outline).has(point) or @has_point(point) }
+
   middle = Place { x: (from.x + to.x) / 2, y: (from.y + to.y) / 2 }
   reading = @readings.get(middle) else return
 

@@ -39,6 +39,14 @@ test "the cells around a point that wasn't surveyed have no triangles" {
   expect terrain.cells().count(cell => cell.triangles is none) == 4
 }
 
+test "a point that wasn't surveyed is left out of a coarser neighbour's side" {
+  var terrain = Terrain(square, 1)
+  terrain.add(whole, flat(5))
+  terrain.add(Tile { x: 0, y: 0, size: 4 }, flat(none))
+  expect terrain.edges().size == 75 * 2 * 3
+  expect terrain.edges().all(((from, _)) => from.elevation == 5)
+}
+
 test "the first reading of a point stays" {
   var terrain = Terrain(square, 1)
   terrain.add(whole, flat(5))

@@ -18,14 +18,22 @@ fn turns_left(a: Place, b: Place, c: Place) -> Bool {
   i128(b.x - a.x) * (c.y - a.y) > i128(b.y - a.y) * (c.x - a.x)
 }
 
+pub spec fn Triangle.has_corners_among(self, points: [Point]) -> Bool {
+  points.has(@a) and points.has(@b) and points.has(@c)
+}
+
 // Cuts a cell into triangles. `outline` goes counterclockwise, and has the cell's corners and any
 // points that finer neighbours have put on its sides. Each of those becomes a triangle's corner, so
 // neighbouring cells share whole edges, and a contour can't break between them.
 pub fn triangulate(take outline: List<Point>) -> List<Triangle> {
   require outline.size >= 3
+  claim every triangle in result { triangle.has_corners_among(old outline) }
 
   var triangles = List<Triangle>()
   while outline.size > 3 {
+    invariant every point in outline { (old outline).has(point) }
+    invariant every triangle in triangles { triangle.has_corners_among(old outline) }
+
     tip = best_corner_to_cut(outline)
     triangles.push(corner_at(outline, tip))
     outline.remove(tip)
