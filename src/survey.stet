@@ -35,6 +35,11 @@ pub fn run(job: Job) -> Survey {
   // No tile is below the smallest size.
   claim before Archive.fetch(tile) { tile.size >= job.smallest }
 
+  // Each tile that the archive fails to deliver gets a note.
+  claim every Archive.fetch(tile) returned reply {
+    reply is :delivered(_) or result.notes.has(Note { tile, reason: :request_failed })
+  }
+
   // The mesh only gets what the archive delivered, as the tile that it was delivered for.
   claim before Terrain.add(_, tile, readings) {
     last Archive.fetch(tile) returned :delivered(served) and served == readings
@@ -79,6 +84,11 @@ pub fn run(job: Job) -> Survey {
 // so there can be as many rounds as tiles, and a pass over the whole mesh for each is too slow.
 fn tiles_to_refine(terrain: Terrain, last_round: [Tile], job: Job) -> List<Tile> {
   claim every tile in result { tile.size >= terrain.smallest }
+  claim every tile in result {
+    any needs_detail(cell, _) returned _ {
+      cell.denser == tile and has_long_straddling_edge(cell, job)
+    }
+  }
 
   var wanted = Set<Tile>()
   terrain.each_cell_near(last_round, cell => {
@@ -89,15 +99,26 @@ fn tiles_to_refine(terrain: Terrain, last_round: [Tile], job: Job) -> List<Tile>
 }
 
 fn notes_on(terrain: Terrain, job: Job) -> List<Note> {
+  claim every reason_for_note(cell, _) returned found {
+    if found is some(reason) { result.has(Note { tile: cell.tile, reason }) }
+  }
+
   var notes = Set<Note>()
   terrain.each_cell(cell => {
-    if cell.triangles is none { notes.add(Note { tile: cell.tile, reason: :no_data }) }
-    if cell.denser is none and needs_detail(cell, job) {
-      notes.add(Note { tile: cell.tile, reason: :smallest_size })
-    }
+    if reason_for_note(cell, job) is some(reason) { notes.add(Note { tile: cell.tile, reason }) }
   })
 
   notes.keys()
+}
+
+fn reason_for_note(cell: Cell, job: Job) -> Reason? {
+  claim (result is some(:no_data)) == (cell.triangles is none)
+  claim (result is some(:smallest_size))
+    == (cell.denser is none and has_long_straddling_edge(cell, job))
+
+  if cell.triangles is none { return :no_data }
+  if cell.denser is none and needs_detail(cell, job) { return :smallest_size }
+  none
 }
 
 spec fn is_long_and_straddles(from: Point, to: Point, job: Job) -> Bool {
