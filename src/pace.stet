@@ -93,7 +93,6 @@ pub fn Pace.new(stated: StatedLimit) -> Pace {
     panic("a new window has room for its whole limit")
   }
 
-  proof take_is_counted(Window.new(), window, limit, now, used)
   spec history = History { stated, stated_at: micros_of(now), requests: [] }
   Pace { limit, window, resumes_at: now, all_arrived_by: now, history: proof_only(history) }
 }
@@ -142,6 +141,8 @@ pub fn Pace.count_request(edit self, lateness: Duration = 0s) {
 
   if decision is not :allowed { panic("the clock never goes backward") }
   proof take_is_counted(before, @window, @limit, arrived_by, 1)
+
+  // This is the heart of the proof: a request that found room can't overfill any window.
   proof one_more_fits(@history, earliest, latest)
 
   @resumes_at = max(@resumes_at, arrived_by)

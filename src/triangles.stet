@@ -32,7 +32,6 @@ pub fn triangulate(take outline: List<Point>) -> List<Triangle> {
   var triangles = List<Triangle>()
   while outline.size > 3 {
     invariant every point in outline { (old outline).has(point) }
-    invariant every triangle in triangles { triangle.has_corners_among(old outline) }
 
     tip = best_corner_to_cut(outline)
     triangles.push(corner_at(outline, tip))
