@@ -21,7 +21,7 @@ fn exchange(limit: Str, count: Int, answer: fn(Int) -> List<Step>) -> Exchange {
   site = web.site("http://archive:80")
   var arrivals = List<Arrival>()
   outcome = with_peers(
-    1h,
+    25h,
     [test_peers.Server { port: 80 }],
     [],
     (event, received) => {
@@ -34,7 +34,7 @@ fn exchange(limit: Str, count: Int, answer: fn(Int) -> List<Step>) -> Exchange {
     () => fetch_tiles(site, count),
   )
 
-  Exchange { delivered: outcome.result else panic("an hour is long enough"), arrivals }
+  Exchange { delivered: outcome.result else panic("no pause is longer than a day"), arrivals }
 }
 
 fn fetch_tiles(site: web.Site, count: Int) -> List<Bool> {
@@ -127,6 +127,7 @@ test "each kind of refusal has its pause, whether or not its body arrives" {
     (429, "", 40_000),
     (429, "retry-after: 1\r\n", 40_000),
     (429, retry_after, 90_000),
+    (429, "retry-after: 999999\r\n", 86_400_000),
     (500, "", 30_000),
     (502, "", 30_000),
     (504, "", 30_000),

@@ -6,7 +6,8 @@ import server/scenarios {
 
 with scenarios
 
-// The ground rises 10 cm for each metre to the east. The limit is two tiles in ten seconds.
+// The ground rises 10 cm for each metre to the east, and tiles south of y = -1000 weren't surveyed.
+// The limit is two tiles in ten seconds.
 shared type SlopeArchive {
   tiles: List<Text> = [],
   arrivals: List<MonotonicTime> = [],
@@ -36,7 +37,8 @@ SlopeArchive is Peers {
     @arrivals.push(if is_held_up { now + 25s } else { now })
     if is_held_up { return FakeResponse { status: 504 } }
 
-    elevations = List.filled_by(121, i => x * 10 + i % 11 * size)
+    elevations: List<Int?> =
+      List.filled_by(121, i => if y < -1000 { none } else { x * 10 + i % 11 * size })
     FakeResponse { body: json.object().put("elevations", elevations).finish() }
   }
 }
@@ -79,6 +81,21 @@ test "levels may be negative, repeated or out of order, and a long edge is 10 m 
     run = contours("--area -160 -4 160 0 --smallest-tile 1 1010 -1010 1010")
     expect run.exit_code == 0 and run.stderr == "contours: requests: 5, segments: 4, notes: 0\n"
     expect run == contours("--area -160 -4 160 0 --smallest-tile 1 --long-edge 10 -1010 1010")
+  })
+}
+
+test "a larger long edge stops refinement sooner" {
+  with_archive(() => {
+    run = contours("--area 0 0 320 4 --smallest-tile 20 --long-edge 12 1010")
+    expect run.exit_code == 0 and Peers.tiles == ["0 0 80", "80 0 80", "160 0 80", "240 0 80"]
+  })
+}
+
+test "ground that wasn't surveyed gets a note and no contours, and isn't a failure" {
+  with_archive(() => {
+    run = contours("--area 0 -2000 20 -1980 --smallest-tile 20 0 110")
+    expect run.exit_code == 0 and run.stderr == "contours: requests: 1, segments: 0, notes: 1\n"
+    expect run.stdout.contains(`"reason":"no_data"`)
   })
 }
 

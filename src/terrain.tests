@@ -47,6 +47,20 @@ test "a point that wasn't surveyed is left out of a coarser neighbour's side" {
   expect terrain.edges().all(((from, _)) => from.elevation == 5)
 }
 
+test "a gap in the middle of a side doesn't hide the finer points around it" {
+  var terrain = Terrain(square, 1), readings = flat(5)
+  terrain.add(whole, flat(5))
+  readings[21] = none  // This is at 400, 40, halfway up the west side of a coarse cell.
+  terrain.add(Tile { x: 0, y: 0, size: 4 }, readings)
+  terrain.add(Tile { x: 2, y: 0, size: 2 }, flat(5))
+
+  edges = terrain.edges().map(((from, to)) => (from.place, to.place))
+  for (south, north) in [(0, 20), (60, 80)] {
+    (from, to) = (Place { x: 400, y: south }, Place { x: 400, y: north })
+    expect edges.has((from, to)) and edges.has((to, from))
+  }
+}
+
 test "the first reading of a point stays" {
   var terrain = Terrain(square, 1)
   terrain.add(whole, flat(5))
