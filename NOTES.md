@@ -38,6 +38,8 @@
 - If two tiles disagree about a point, the first reading is used.
 - A cell with a corner that wasn't surveyed has no contours, and isn't refined.
 - Requests go one at a time, each on a new connection with 30 s to finish. Redirects aren't followed.
+- Each request counts for a thousandth longer than the stated window, plus up to 2 ms, in case the
+  archive's clock is slow.
 - After a 429 or a 503, the tool pauses for a whole window, or for Retry-After if that's longer, up
   to a day. It does so even if the rest of that reply breaks off.
 - After a 5xx or no reply, it pauses for 30 s, in case that request is still on its way. If that was
