@@ -116,6 +116,9 @@ test "a run stays within the limit even if the last request of the one before ar
   })
 }
 
+// A kill can come after a note is printed, and before the program gets to choose its exit code.
+const killed_by_simulation = 137
+
 test "whatever fails, the limit holds, no tile is requested twice, and gaps are reported" {
   with_archive(() => {
     run = simulate(() => contours(strip))
@@ -123,7 +126,23 @@ test "whatever fails, the limit holds, no tile is requested twice, and gaps are 
       expect run.stderr == "contours: requests: 6, segments: 4, notes: 1\n"
     }
 
-    expect (run.exit_code == 3) == run.stdout.contains("request_failed")
+    if run.stderr.contains("the output is incomplete") {
+      expect run.exit_code == 1
+    } else if run.exit_code != killed_by_simulation {
+      expect (run.exit_code == 3) == run.stdout.contains("request_failed")
+    }
+  })
+}
+
+test "a map that can't be written exits with 1, even if it also lacks a tile" {
+  faults = each(
+    "rate_limit(peer_call, 6), error(output, 5)",
+    "closed_early(archive_request, 2), error(Stdout.flush, 1, failed(other))",
+  )
+  with_archive(() => {
+    run = simulate(replay: faults, () => contours(strip))
+    expect run.stdout.contains("request_failed")
+    expect run.exit_code == 1 and run.stderr.contains("the output is incomplete")
   })
 }
 
