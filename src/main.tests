@@ -99,6 +99,15 @@ test "ground that wasn't surveyed gets a note and no contours, and isn't a failu
   })
 }
 
+test "a surveyed tile is drawn right up to its border with one that wasn't surveyed" {
+  with_archive(() => {
+    run = contours("--area 0 -1020 20 -980 --smallest-tile 20 110")
+    expect Peers.tiles == ["0 -1020 20", "0 -1000 20"]
+    expect run.exit_code == 0 and run.stderr == "contours: requests: 2, segments: 20, notes: 1\n"
+    expect run.stdout.contains("[11.00,-1000.00]")
+  })
+}
+
 test "a run that follows another stays within the limit" {
   with_archive(() => {
     expect contours(strip) == contours(strip)
