@@ -114,7 +114,7 @@ fn read_drawing(text: Str) -> Drawing {
 type Model {
   job: Job,
   delivered: Set<Tile> = Set(),
-  readings: Map<Place, Elevation?> = Map(),
+  elevations: Map<Place, Elevation> = Map(),
   drawing: Drawing = Drawing {},
   holes: List<(Place, Place)> = [],  // Rectangles that can have no contours.
 }
@@ -151,7 +151,7 @@ fn Model.triangles(self, low: Place, high: Place) -> List<Triangle>? {
   var outline = List<Point>(), place = low
   for (east, north) in [(step, 0), (0, step), (-step, 0), (0, -step)] {
     for i in 0..((high.x - low.x) / step) {
-      if @readings.get(place) is some(some(elevation)) {
+      if @elevations.get(place) is some(elevation) {
         outline.push(Point { place, elevation })
       } else if i == 0 {
         return none
@@ -213,7 +213,8 @@ fn Model.receive(edit self, served: Served) {
   readings = served.readings else return @drawing.note("request_failed", served.tile)
   @delivered.add(served.tile)
   for i, reading in readings {
-    _ = @readings.get_or_insert(place_in(served.tile, i % 11, i / 11), reading)
+    elevation = reading else continue
+    _ = @elevations.get_or_insert(place_in(served.tile, i % 11, i / 11), elevation)
   }
 }
 

@@ -45,6 +45,11 @@ pub fn run(job: Job) -> Survey {
     last Archive.fetch(tile) returned :delivered(served) and served == readings
   }
 
+  // It gets all of that.
+  claim after Archive.fetch(tile) returned reply {
+    if reply is :delivered(_) { Terrain.add(tile: tile) called }
+  }
+
   var terrain = Terrain(job.area, job.smallest), notes = List<Note>()
   var handled = Set<Tile>(), request_count = 0, failures_in_a_row = 0
   var wanted = job.area.coarse_tiles(job.smallest)

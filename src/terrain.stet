@@ -32,11 +32,14 @@ pub spec fn Terrain.has_corners_of(self, triangle: Triangle) -> Bool {
 }
 
 // The archive serves 11 rows of 11 points, from south to north and each from west to east.
+spec fn is_place_of(place: Place, tile: Tile, i: Int) -> Bool {
+  place.x == tile.x * 100 + i % 11 * tile.size * 10
+    and place.y == tile.y * 100 + i / 11 * tile.size * 10
+}
+
 spec fn is_reading_of(point: Point, tile: Tile, readings: Readings) -> Bool {
   any i, reading in readings {
-    reading == point.elevation
-      and point.place.x == tile.x * 100 + i % 11 * tile.size * 10
-      and point.place.y == tile.y * 100 + i / 11 * tile.size * 10
+    reading == point.elevation and is_place_of(point.place, tile, i)
   }
 }
 
@@ -51,6 +54,11 @@ pub fn Terrain.add(edit self, tile: Tile, readings: Readings) {
     if @has_point(point) {
       (old self).has_point(point) or is_reading_of(point, tile, readings)
     }
+  }
+
+  // No place that the archive gave an elevation for is left without one.
+  claim every point: Point {
+    if is_reading_of(point, tile, readings) { @readings.get(point.place) is some(some(_)) }
   }
 
   @fetched.add(tile)
