@@ -35,7 +35,7 @@
   level is drawn once in each direction, and a valley floor or a lone peak isn't drawn.
 - A segment has the higher ground on its left. Its ends are rounded to a centimetre, and it's left
   out if they're then the same.
-- If two tiles disagree about a point, the first reading is used.
+- If two tiles disagree about a point, the first elevation is used. A null never hides an elevation.
 - A cell with a corner that wasn't surveyed has no contours, and isn't refined.
 - Requests go one at a time, each on a new connection with 30 s to finish. Redirects aren't followed.
 - Each request counts for a thousandth longer than the stated window, plus up to 2 ms, in case the

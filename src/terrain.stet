@@ -43,7 +43,8 @@ spec fn is_reading_of(point: Point, tile: Tile, readings: Readings) -> Bool {
   }
 }
 
-// Where tiles disagree about a point, the first reading stays, so the mesh has no steps in it.
+// Where tiles disagree about a point, the first elevation stays, so the mesh has no steps in it.
+// A gap gives way to an elevation, whichever came first.
 pub fn Terrain.add(edit self, tile: Tile, readings: Readings) {
   claim every point: Point {
     if (old self).has_point(point) { @has_point(point) }
@@ -64,7 +65,7 @@ pub fn Terrain.add(edit self, tile: Tile, readings: Readings) {
   @fetched.add(tile)
   for i, reading in readings {
     place = tile.place(i % points_per_side, i / points_per_side)
-    if not @readings.has(place) { @readings[place] = reading }
+    if @readings.get(place) is not some(some(_)) { @readings[place] = reading }
   }
 }
 
