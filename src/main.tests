@@ -2,6 +2,7 @@
 import json
 import server/scenarios {
   CommandResult, FakeResponse, PeerRequest, Peers, peer_address, run_command, set_peer,
+  start_command,
 }
 
 with scenarios
@@ -122,6 +123,19 @@ test "a run stays within the limit even if the last request of the one before ar
     expect first.exit_code == 3 and first.stdout.contains("request_failed")
     expect contours(strip).exit_code == 0 and Peers.arrivals.size == 12
     for time in Peers.arrivals { expect Peers.used(time) <= 2 }
+  })
+}
+
+test "a run whose reader has gone exits with 1, and still waits for its last request to arrive" {
+  with_archive(() => {
+    Peers.hold_up(5)
+    first = start_command("--archive {peer_address("archive")} {strip}")
+    first.close_output()
+    exit_code = first.wait_for_exit(5m)
+
+    expect contours(strip).exit_code == 0 and Peers.arrivals.size == 12
+    for time in Peers.arrivals { expect Peers.used(time) <= 2 }
+    expect exit_code == 1 and first.stderr().contains("the output is incomplete")
   })
 }
 
