@@ -43,8 +43,14 @@ const exit_tiles_missing = 3
 claim never uses web.Http except [archive.connect, archive.HttpArchive.fetch]
 claim never uses Archive except [survey.run]
 
+// Any other way of printing ends the program if the reader has gone, before the wait below.
+claim never uses Stdout except [io.write_stdout, cli.read, cli.report]
+
 fn main() -> u8 {
   claim archive.connect.calls.size <= 1 and survey.run.calls.size <= 1
+
+  // However the survey and the printing go, the run waits for its last request before it exits.
+  claim after survey.run(_) returned _ { archive.HttpArchive.finish called }
 
   options = cli.read<Options>("contours") catch e { return cli.report(e) }
   url = settings.parse_url(options.archive.setting())
