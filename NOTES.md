@@ -46,5 +46,6 @@
   the last request, it prints the map and then pauses before it exits, so that the next run's `used`
   includes it. One that reaches the archive even later could break rule 1.
 - The map is printed at the end, and nothing is saved, so a run that's interrupted starts over.
+- A reader that closes the pipe early, as `head` does, counts as a map that couldn't be written.
 - The area's coordinates must be within 100,000 km of zero, and elevations and levels within 100 km.
   A tile with an elevation beyond that counts as failed.

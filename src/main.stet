@@ -37,6 +37,7 @@ type WantedLevels = List<Elevation> where it.size > 0
 
 const exit_no_map = 1
 const exit_tiles_missing = 3
+const bytes_per_write = 64 * 1024
 
 // The limit is asked for once, and every other request is a fetch by the one survey. So what's
 // proved of a survey and of its pace holds for the whole run.
@@ -78,8 +79,7 @@ fn main() -> u8 {
 }
 
 fn print_map(finished: Survey, job: Job) -> u8 {
-  var segment_count = 0
-  io.with_stdout(add => { segment_count = geojson.write(finished, job.levels, add) }) catch e {
+  segment_count = write_map(finished, job) catch e {
     return io.report(exit_no_map, "contours: the output is incomplete: {e}")
   }
 
@@ -87,4 +87,19 @@ fn print_map(finished: Survey, job: Job) -> u8 {
     "contours: requests: {finished.request_count}, segments: {segment_count}, notes: {finished.notes.size}"
   )
   if finished.notes.any(note => note.reason.lacks_tile) { exit_tiles_missing } else { 0 }
+}
+
+// Returns the number of segments.
+fn write_map(finished: Survey, job: Job) -> Int {
+  var unwritten = List<u8>()
+  segment_count = geojson.write(finished, job.levels, piece => {
+    unwritten.extend(piece)
+    if unwritten.size >= bytes_per_write {
+      io.write_stdout(unwritten)
+      unwritten.clear()
+    }
+  })
+
+  io.write_stdout(unwritten)
+  segment_count
 }

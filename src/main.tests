@@ -159,12 +159,12 @@ test "whatever fails, the limit holds, no tile is requested twice, and gaps are 
 
 test "a map that can't be written exits with 1, even if it also lacks a tile" {
   faults = each(
-    "rate_limit(peer_call, 6), error(output, 5)",
-    "closed_early(archive_request, 2), error(Stdout.flush, 1, failed(other))",
+    "rate_limit(peer_call, 6), error(Stdout.write_unbuffered, 1, failed(full))",
+    "closed_early(archive_request, 2), error(Stdout.write_unbuffered, 1, failed(other))",
   )
   with_archive(() => {
     run = simulate(replay: faults, () => contours(strip))
-    expect run.stdout.contains("request_failed")
+    expect run.stderr.contains("m tile at")
     expect run.exit_code == 1 and run.stderr.contains("the output is incomplete")
   })
 }
