@@ -5,6 +5,7 @@ import json
 import math
 import os
 import pathlib
+import resource
 import subprocess
 import sys
 import threading
@@ -73,6 +74,22 @@ def a_narrow_gully_is_followed_for_thousands_of_rounds():
     assert sum(math.dist(start, end) for _, start, end in segments) > 2 * 40960 - 1
 
 
+def a_ditch_beside_coarse_tiles_costs_little_more_than_one_alone():
+    """The ditch is found a tile at a time, and each tile adds points to a coarse cell's north side."""
+
+    def ditch(x, y):
+        return 0 if y == 1 or (x, y) == (0, 0) else 100
+
+    def cpu_seconds(south):
+        before = resource.getrusage(resource.RUSAGE_CHILDREN).ru_utime
+        _, segments, _ = draw(ditch, f"--area 0 {south} 20480 5120 --smallest-tile 10 --long-edge 1 50")
+        assert sum(math.dist(start, end) for _, start, end in segments) > 2 * 20480 - 1
+        return resource.getrusage(resource.RUSAGE_CHILDREN).ru_utime - before
+
+    alone, beside = cpu_seconds(south=0), cpu_seconds(south=-5120)
+    assert beside < 3 * alone, f"{beside:.1f} s of CPU time, against {alone:.1f} s alone"
+
+
 def the_largest_area_is_refined_around_one_point():
     def spike(x, y):
         return 10_000_000 if (x, y) == (-100_000_000, -100_000_000) else -10_000_000
@@ -85,4 +102,5 @@ def the_largest_area_is_refined_around_one_point():
 a_cone_gives_circles_under_a_tight_limit()
 hills_are_drawn_from_thousands_of_tiles()
 a_narrow_gully_is_followed_for_thousands_of_rounds()
+a_ditch_beside_coarse_tiles_costs_little_more_than_one_alone()
 the_largest_area_is_refined_around_one_point()
