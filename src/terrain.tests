@@ -18,6 +18,15 @@ fn Terrain.edges(self) -> List<(Point, Point)> {
   edges
 }
 
+fn Cell.touches(self, tile: Tile) -> Bool {
+  (low, high) = (tile.place(0, 0), tile.place(10, 10))
+  places = (@triangles else []).flat_map(each => [each.a.place, each.b.place, each.c.place])
+  places.any(place => place.x >= low.x)
+    and places.any(place => place.x <= high.x)
+    and places.any(place => place.y >= low.y)
+    and places.any(place => place.y <= high.y)
+}
+
 test "a quarter's 100 cells replace 25 coarse ones" {
   var terrain = Terrain(square, 1)
   terrain.add(whole, flat(0))
@@ -92,7 +101,9 @@ test "however it's refined, and though tiles disagree, the mesh has no cracks" (
   }
 }
 
-test "every cell that a new tile changes is near it" (picks: Picks) {
+test "the cells near a new tile are all that it changes, and only those that touch it" (
+  picks: Picks,
+) {
   var terrain = Terrain(Area { west: 0, south: 0, east: 32, north: 8 }, 1)
   for x in [0, 8] { terrain.add(Tile { ..whole, x }, flat(0)) }
   for pick in picks {
@@ -101,7 +112,11 @@ test "every cell that a new tile changes is near it" (picks: Picks) {
     terrain.add(quarter, flat(0))
 
     var accounted_for = Set.of(earlier)
-    terrain.each_cell_near([quarter], cell => accounted_for.add(cell))
+    terrain.each_cell_near([quarter], cell => {
+      expect cell.touches(quarter)
+      accounted_for.add(cell)
+    })
+
     expect terrain.cells().all(cell => accounted_for.has(cell))
   }
 }

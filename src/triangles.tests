@@ -31,3 +31,21 @@ test "the triangles fill the cell, and keep each piece of its outline as an edge
     expect edges.count(((from, to)) => not edges.has((to, from))) == outline.size
   }
 }
+
+// In time that's quadratic in the points, this would pass the test's time limit.
+test "a cell whose neighbours are far finer is cut quickly" {
+  side = 32_768
+  fine_sides = each<List<Int>>([0], [1, 2], [0, 1, 2, 3])
+  var outline = List<Point>()
+  for i in 0..4 {
+    for step in 0..(if fine_sides.has(i) { side } else { 1 }) {
+      outline.push(
+        [point(step, 0), point(side, step), point(side - step, side), point(0, side - step)][i]
+      )
+    }
+  }
+
+  triangles = triangulate(outline)
+  expect triangles.all(triangle => twice_the_area(triangle) > 0)
+  expect triangles.sum(triangle => twice_the_area(triangle)) == 2 * side * side
+}
