@@ -71,23 +71,32 @@ pub fn Terrain.add(edit self, tile: Tile, readings: Readings) {
 
 // Visits the cells that make up the mesh: those that overlap the area and haven't been refined.
 pub fn Terrain.each_cell<E>(self, visit: fn(Cell) fails E) {
-  for tile in @fetched { @each_cell_of(tile, visit) }
+  for tile in @fetched { @each_cell_of(tile, (_, _) => true, visit) }
 }
 
-// Visits at least the cells whose triangles changed when these tiles were added.
+// Visits the cells that touch these tiles, which are all that adding them could have changed.
 pub fn Terrain.each_cell_near<E>(self, added: [Tile], visit: fn(Cell) fails E) {
-  var near = Set<Tile>()
+  var near = Map<Tile, List<Tile>>()
   for coarse in @area.coarse_tiles(@smallest) {
     for tile in added { @find_tiles_touching(tile, coarse, edit near) }
   }
 
-  for tile in near { @each_cell_of(tile, visit) }
+  for tile, targets in near {
+    @each_cell_of(tile, (low, high) => targets.any(target => target.touches(low, high)), visit)
+  }
 }
 
-// Searches `within` and the fetched tiles inside it.
-fn Terrain.find_tiles_touching(self, target: Tile, within: Tile, edit found: Set<Tile>) {
-  if not within.touches(target) or not @fetched.has(within) { return }
-  found.add(within)
+// Searches `within` and the fetched tiles inside it, and lists `target` under each that it touches.
+fn Terrain.find_tiles_touching(
+  self,
+  target: Tile,
+  within: Tile,
+  edit found: Map<Tile, List<Tile>>,
+) {
+  far = cells_per_side
+  if not target.touches(within.place(0, 0), within.place(far, far)) { return }
+  if not @fetched.has(within) { return }
+  found.get_or_insert(within, []).push(target)
 
   last = cells_per_side - 1
   for (column, row) in [(0, 0), (last, 0), (0, last), (last, last)] {
@@ -96,7 +105,13 @@ fn Terrain.find_tiles_touching(self, target: Tile, within: Tile, edit found: Set
   }
 }
 
-fn Terrain.each_cell_of<E>(self, tile: Tile, visit: fn(Cell) fails E) {
+// `is_wanted` gets a cell's south-west and north-east corners.
+fn Terrain.each_cell_of<E>(
+  self,
+  tile: Tile,
+  is_wanted: fn(Place, Place) -> Bool,
+  visit: fn(Cell) fails E,
+) {
   for row in 0..cells_per_side {
     for column in 0..cells_per_side {
       denser = tile.quarter_with(column, row, @smallest)
@@ -105,6 +120,7 @@ fn Terrain.each_cell_of<E>(self, tile: Tile, visit: fn(Cell) fails E) {
       south_west = tile.place(column, row)
       north_east = tile.place(column + 1, row + 1)
       if not @area.overlaps(south_west, north_east) { continue }
+      if not is_wanted(south_west, north_east) { continue }
       visit(Cell { tile, denser, triangles: @triangles_within(south_west, north_east) })
     }
   }

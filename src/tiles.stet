@@ -57,12 +57,13 @@ pub fn Tile.place(self, column: Int, row: Int) -> Place {
   Place { x: @x * 100 + column * spacing, y: @y * 100 + row * spacing }
 }
 
-// Says whether the tiles overlap, or meet at a side or a corner.
-pub fn Tile.touches(self, other: Tile) -> Bool {
-  @x <= other.x + other.size
-    and other.x <= @x + @size
-    and @y <= other.y + other.size
-    and other.y <= @y + @size
+// Says whether the tile overlaps the rectangle with these corners, or meets it at a side or a
+// corner.
+pub fn Tile.touches(self, south_west: Place, north_east: Place) -> Bool {
+  @x * 100 <= north_east.x
+    and south_west.x <= (@x + @size) * 100
+    and @y * 100 <= north_east.y
+    and south_west.y <= (@y + @size) * 100
 }
 
 // Returns the quarter that has denser points for a cell, or none if the tile can't be halved.
