@@ -51,6 +51,9 @@ pub HttpArchive is Archive {
     claim web.Http.send.calls.size <= 1
     claim before web.Http.send(_, _, request) { request.max_redirects == 0 }
 
+    // A pause is never cut short.
+    claim @pace.resumes_at >= (old @pace).resumes_at
+
     @pace.wait_for_room() catch _ { return :failed }
     readings = @request(tile) catch e {
       Log.line("contours: can't get the {tile.size} m tile at {tile.x}, {tile.y}: {e}")

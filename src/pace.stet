@@ -17,7 +17,7 @@ pub data StatedLimit is Json { requests: Requests, window_ms: WindowMs, used: Si
 pub type Pace {
   limit: WindowLimit,
   window: Window,
-  resumes_at: MonotonicTime,
+  pub readonly resumes_at: MonotonicTime,
   all_arrived_by: MonotonicTime,
   pub readonly history: ProofOnly<History>,
   // When room was last found, until it's used.
@@ -98,7 +98,7 @@ pub fn Pace.new(stated: StatedLimit) -> Pace {
 }
 
 pub fn Pace.wait_for_room(edit self) {
-  claim @history == old @history
+  claim @history == old @history and @resumes_at == old @resumes_at
   claim if succeeds {
     last Clock.monotonic returned time
       and @cleared_at == micros_of(time)
@@ -122,7 +122,7 @@ pub fn Pace.wait_for_room(edit self) {
 // is how much longer it could take.
 pub fn Pace.count_request(edit self, lateness: Duration = 0s) {
   proved require @cleared_at is not none
-  claim @cleared_at is none
+  claim @cleared_at is none and @resumes_at >= old @resumes_at
   claim old @cleared_at is some(start)
     and last Clock.monotonic returned time
     and @history == (old @history).plus(start, micros_of(time + lateness))
