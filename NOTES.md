@@ -9,11 +9,23 @@
   separate reasons to stop.
 - **May a tile be asked for again after a failure?** "No tile is requested twice" is taken
   literally, even after a 429 or a lost reply. The tile's area gets a note instead.
-- **Should a point that's exactly on a level cause refinement?** By the spec's strict test it
-  doesn't, so a contour that runs exactly through coarse points is drawn from those alone.
-- **Do two runs at once have to share the limit?** They don't share a count, so together they can
-  exceed it. A run that starts after another has ended does allow for its requests, by `used`.
-  Asking for the limit is taken to be free, since it has to be done before the limit is known.
+- **Should a point that's exactly on a level cause refinement, or a note?** By the spec's strict test
+  it doesn't, so a contour that runs exactly through coarse points is drawn from those alone. With
+  elevations in whole metres that's common on gentle ground, where a whole map can come from the
+  coarse grid, with no note. For now, ask for a level 1 cm off, such as 501 for 500.
+- **Should the ground around a gap be refined?** It isn't, so one null at a coarse point blanks the
+  four cells around it, which is 800 m across on a 16 km map. A whole hilltop can be lost that way,
+  under a `no_data` note on its tile. Refining there would cost requests along every shore.
+- **Should a refused connection be waited out?** It counts as a failed tile, with no pause, so an
+  archive that's down for an instant ends the run. That request was never sent, so the tile could be
+  tried again later without being requested twice.
+- **Do two runs at once have to share the limit?** They don't share a count, so together they
+  exceed it, and each loses the tiles that are refused. A lock file would make runs on one machine
+  take turns. A run that starts after another has ended does allow for its requests, by `used`,
+  unless that one was stopped, as by Ctrl-C, with a request on its way.
+- **Is asking for the limit free, and does the limit stay the same?** Both are taken to be so. An
+  archive that counts `/limit` but leaves it out of `used` gets one request too many. One that lowers
+  its limit during a run gets one too many after each pause, since the limit isn't read again.
 
 ## Rules that must always hold
 1. No window of time sees more of my requests than the archive's stated limit.
@@ -41,10 +53,11 @@
 - Each request counts for a thousandth longer than the stated window, plus up to 2 ms, in case the
   archive's clock is slow.
 - After a 429 or a 503, the tool pauses for a whole window, or for Retry-After if that's longer, up
-  to a day. It does so even if the rest of that reply breaks off.
-- After a 5xx or no reply, it pauses for 30 s, in case that request is still on its way. If that was
-  the last request, it prints the map and then pauses before it exits, so that the next run's `used`
-  includes it. One that reaches the archive even later could break rule 1.
+  to a day. It does so even if the rest of that reply breaks off. A date in Retry-After is read by
+  this machine's clock.
+- If a request was sent and got a 5xx or no reply, the tool pauses for 30 s, in case it's still on its
+  way. If that was the last request, it prints the map and then pauses before it exits, so that the
+  next run's `used` includes it. One that reaches the archive even later could break rule 1.
 - The map is printed at the end, and nothing is saved, so a run that's interrupted starts over.
 - A reader that closes the pipe early, as `head` does, counts as a map that couldn't be written.
 - The area's coordinates must be within 100,000 km of zero, and elevations and levels within 100 km.
