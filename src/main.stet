@@ -44,7 +44,7 @@ const bytes_per_write = 64 * 1024
 claim never uses web.Http except [archive.connect, archive.HttpArchive.fetch]
 claim never uses Archive except [survey.run]
 
-// Any other way of printing ends the program if the reader has gone, before the wait below.
+// If the reader has gone, other ways of printing end the program, and skip the wait before exiting.
 claim never uses Stdout except [io.write_stdout, cli.read, cli.report]
 
 fn main() -> u8 {

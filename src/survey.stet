@@ -45,7 +45,7 @@ pub fn run(job: Job) -> Survey {
     last Archive.fetch(tile) returned :delivered(served) and served == readings
   }
 
-  // It gets all of that.
+  // Each tile that's delivered is added.
   claim after Archive.fetch(tile) returned reply {
     if reply is :delivered(_) { Terrain.add(tile: tile) called }
   }
