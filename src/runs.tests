@@ -1,0 +1,91 @@
+// Whole runs of the slope job, against fake archives that note when each request arrives. Alone,
+// the job takes 40 tiles, and prints 320 segments and no notes.
+import json
+import server/scenarios {
+  CommandResult, FakeResponse, HostProcess, PeerRequest, Peers, becomes_true, peer_address,
+  run_command, start_command,
+}
+import ./main
+import ./tiles { Tile }
+
+with scenarios
+
+const slope_job = "--area 0 0 320 320 --smallest-tile 20 --long-edge 3 101"
+
+data Arrival { archive: Text, tile: Tile, at: MonotonicTime }
+
+// Each archive states the same limit, and counts its own requests. None of them enforces it. The
+// ground's elevation in centimetres is x in metres.
+shared type Archives { requests: Int = 10, window: Duration = 500ms, arrivals: List<Arrival> = [] }
+
+fn Archives.used(self, archive: Str, now: MonotonicTime) -> Int {
+  @arrivals.count(arrival => arrival.archive == archive and 0s <= now - arrival.at <= @window)
+}
+
+fn Archives.busiest_window(self) -> Int {
+  @arrivals.map(arrival => @used(arrival.archive, arrival.at)).max() else 0
+}
+
+fn Archives.tiles_at(self, archive: Str) -> List<Tile> {
+  @arrivals.filter(arrival => arrival.archive == archive).map(arrival => arrival.tile)
+}
+
+Archives is Peers {
+  fn respond(edit self, request: PeerRequest) -> FakeResponse {
+    now = Clock.monotonic()
+    if request.route.last() == "limit" {
+      limit = json.object().put("requests", @requests).put("window_ms", @window.ms())
+      return FakeResponse { body: limit.put("used", @used(request.peer, now)).finish() }
+    }
+
+    expect request.route.last() == "tile"
+    tile = Tile { x: number(request, "x"), y: number(request, "y"), size: number(request, "size") }
+    @arrivals.push(Arrival { archive: request.peer, tile, at: now })
+
+    elevations = List.filled_by(121, i => tile.x + i % 11 * tile.size / 10)
+    FakeResponse { body: json.object().put("elevations", elevations).finish() }
+  }
+}
+
+with Peers = Archives {}
+
+fn number(request: PeerRequest, name: Str) -> Int {
+  request.query.get(name)?.to_int() else panic("a tile's address has whole numbers")
+}
+
+fn with_archives(scene: fn()) {
+  scenarios.run(main.main, autostart: false, settings: ["HOME=/home/ann"], scene)
+}
+
+// `path` follows the archive's port in its address.
+fn start_run(job: Str, archive: Str = "archive", path: Str = "") -> HostProcess {
+  start_command("--archive {peer_address(archive)}{path} {job}")
+}
+
+fn result_of(run: HostProcess) -> CommandResult {
+  exit_code = run.wait_for_exit(10m) else panic("the run never ended")
+  CommandResult { exit_code, stdout: run.stdout(), stderr: run.stderr() }
+}
+
+fn expect_whole_map(run: CommandResult) {
+  expect run.exit_code == 0
+  expect run.stdout.count("LineString") == 320 and run.stdout.count("Polygon") == 0
+}
+
+test "three runs at once take turns, and a run on another archive doesn't wait for them" {
+  with_archives(() => {
+    runs = ["", "/", ""].map(path => start_run(slope_job, path: path))
+    expect becomes_true(1s, () => Peers.arrivals.size > 0)
+
+    other = result_of(start_run(slope_job, archive: "other"))
+    tiles_meanwhile = Peers.tiles_at("archive").size
+    results = runs.map(run => result_of(run))
+
+    expect Peers.busiest_window() == 10 and Peers.tiles_at("archive").size == 120
+    expect_whole_map(other)
+    for run in results { expect run.exit_code == 0 and run.stdout == other.stdout }
+    expect results.count(run => run.stderr.contains("waiting for another run")) == 2
+    expect other.stderr == "contours: requests: 40, segments: 320, notes: 0\n"
+    expect tiles_meanwhile <= 50
+  })
+}
