@@ -3,7 +3,7 @@
 import json
 import server/scenarios {
   CommandResult, FakeResponse, HostProcess, PeerRequest, Peers, becomes_true, peer_address,
-  run_command, start_command,
+  run_command, start_command, wait,
 }
 import ./main
 import ./tiles { Tile }
@@ -87,5 +87,50 @@ test "three runs at once take turns, and a run on another archive doesn't wait f
     expect results.count(run => run.stderr.contains("waiting for another run")) == 2
     expect other.stderr == "contours: requests: 40, segments: 320, notes: 0\n"
     expect tiles_meanwhile <= 50
+  })
+}
+
+// Four coarse tiles in a row, and two more where the contour crosses them.
+const short_job = "--area 0 0 320 4 --smallest-tile 20 --long-edge 3 101"
+
+table Spelling | path: Str {
+  plain        | ""
+  with_slash   | "/"
+  with_folders | "/surveys/2026/"
+  with_query   | "?survey=7"
+}
+
+type Few = Int where 1 <= it <= 4
+
+// A run, and how long after the one before it starts.
+data Start { after_tenths: Digit, spelling: Spelling, is_elsewhere: Bool }
+type Digit = Int where 0 <= it <= 9
+type Starts = List<Start> where it.size <= 4
+
+fn Archives.set_limit(edit self, requests: Int, window: Duration) {
+  (@requests, @window) = (requests, window)
+}
+
+test "however runs overlap, no archive's limit is exceeded, and each run prints its map" (
+  requests: Few,
+  window: Few,
+  starts: Starts,
+) {
+  with_archives(() => {
+    Peers.set_limit(requests, 300ms * window)
+    runs = starts.map(start => {
+      wait(100ms * start.after_tenths)
+      start_run(
+        short_job,
+        if start.is_elsewhere { "other" } else { "archive" },
+        start.spelling.path,
+      )
+    })
+
+    for run in runs.map(run => result_of(run)) {
+      expect run.exit_code == 0 and run.stdout.count("LineString") == 4
+    }
+
+    expect Peers.busiest_window() <= requests and Peers.arrivals.size == 6 * starts.size
   })
 }
