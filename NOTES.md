@@ -19,16 +19,13 @@
 - **Should a refused connection be waited out?** It counts as a failed tile, with no pause, so an
   archive that's down for an instant ends the run. That request was never sent, so the tile could be
   tried again later without being requested twice.
-- **Do two runs at once have to share the limit?** They don't share a count, so together they
-  exceed it, and each loses the tiles that are refused. A lock file would make runs on one machine
-  take turns. A run that starts after another has ended does allow for its requests, by `used`,
-  unless that one was stopped, as by Ctrl-C, with a request on its way.
 - **Is asking for the limit free, and does the limit stay the same?** Both are taken to be so. An
   archive that counts `/limit` but leaves it out of `used` gets one request too many. One that lowers
   its limit during a run gets one too many after each pause, since the limit isn't read again.
 
 ## Rules that must always hold
-1. No window of time sees more of my requests than the archive's stated limit.
+1. No window of time sees more of my requests than the archive's stated limit, even when my runs
+   overlap.
 2. No tile is requested twice in a run.
 3. An edge straddles a level exactly when some level lies strictly between its two elevations.
 4. Denser points are asked for only in tiles that a long, straddling edge crosses, and never in a
@@ -58,7 +55,12 @@
 - If a request was sent and got a 5xx or no reply, the tool pauses for 30 s, in case it's still on its
   way. If that was the last request, it prints the map and then pauses before it exits, so that the
   next run's `used` includes it. One that reaches the archive even later could break rule 1.
-- The map is printed at the end, and nothing is saved, so a run that's interrupted starts over.
+- A turn lasts for all of a run's requests, but doesn't wait for its map to be read. Runs that are
+  waiting go in no set order. A run that's suspended, as by Ctrl-Z, keeps its turn.
+- An archive's host is the same whatever its case, with or without a final dot, and however an IPv6
+  address is written. A port that's left out is the scheme's own. Two names for one machine, such as
+  localhost and 127.0.0.1, are two archives.
+- The map is printed at the end, and no tile is saved, so a run that's interrupted starts over.
 - A reader that closes the pipe early, as `head` does, counts as a map that couldn't be written.
 - The area's coordinates must be within 100,000 km of zero, and elevations and levels within 100 km.
   A tile with an elevation beyond that counts as failed.

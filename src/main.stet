@@ -5,12 +5,14 @@ import cli
 import client
 import io
 import settings
+import tasks
 import web
 import ./archive
 import ./geojson
 import ./levels { Elevation, sorted_levels }
 import ./survey { Archive, Job, Survey }
 import ./tiles { Area, Length, Metres }
+import ./turns { Turn }
 
 // Prints contours as GeoJSON, fetching dense points from a survey archive only where they're
 // needed.
@@ -53,6 +55,18 @@ fn main() -> u8 {
   // However the survey and the printing go, the run waits for its last request before it exits.
   claim after survey.run(_) returned _ { archive.HttpArchive.finish called }
 
+  // Nothing is sent before the run's turn or after it. The turn lasts until every request has
+  // arrived, and it's ended however the run goes.
+  claim turns.wait_for_turn.calls.size <= 1
+  claim before archive.connect(address) { turns.wait_for_turn(address) returned _ }
+  claim before archive.connect(_) { Turn.end never called }
+  claim before survey.run(_) { Turn.end never called }
+  claim before Turn.end(_) {
+    survey.run never called or archive.HttpArchive.finish returned _
+  }
+
+  claim after turns.wait_for_turn(_) returned _ { Turn.end called }
+
   options = cli.read<Options>("contours") catch e { return cli.report(e) }
   url = settings.parse_url(options.archive.setting())
     else return cli.report(cli.invalid("contours", "--archive has to be an http or https URL"))
@@ -68,12 +82,24 @@ fn main() -> u8 {
 
   // The pool is quiet because each failure is reported where it's known which tile it was.
   with Http = client.new_pool(quiet: true) {
+    var turn = turns.wait_for_turn(site)
     var source = archive.connect(site) catch e {
+      turn.end()
       return io.report(exit_no_map, "contours: can't get the archive's limit: {e}")
     }
 
-    exit_code = print_map(with Archive = edit source { survey.run(job) }, job)
-    source.finish()
+    finished = with Archive = edit source { survey.run(job) }
+
+    // The turn doesn't wait for the printing, since the map's reader may be waiting for another
+    // run.
+    (_, exit_code) = tasks.all(
+      () => {
+        source.finish()
+        turn.end()
+      },
+      () => print_map(finished, job),
+    )
+
     exit_code
   }
 }

@@ -50,7 +50,9 @@ fn number(request: PeerRequest, name: Str) -> Int {
   request.query.get(name)?.to_int() else panic("a tile's address has whole numbers")
 }
 
-fn with_archive(scene: fn()) { scenarios.run(main, autostart: false, scene) }
+fn with_archive(scene: fn()) {
+  scenarios.run(main, autostart: false, settings: ["HOME=/home/ann"], scene)
+}
 
 fn contours(arguments: Str) -> CommandResult {
   run_command("--archive {peer_address("archive")} {arguments}")
@@ -146,7 +148,9 @@ test "whatever fails, the limit holds, no tile is requested twice, and gaps are 
   with_archive(() => {
     run = simulate(() => contours(strip))
     if run.exit_code == 0 {
-      expect run.stderr == "contours: requests: 6, segments: 4, notes: 1\n"
+      // A fault in the disk leaves the run nowhere to keep track of turns.
+      expect run.stderr.lines().filter(line => not line.contains("can't keep track of turns"))
+        == ["contours: requests: 6, segments: 4, notes: 1"]
     }
 
     if run.stderr.contains("the output is incomplete") {

@@ -2,8 +2,8 @@
 // the job takes 40 tiles, and prints 320 segments and no notes.
 import json
 import server/scenarios {
-  CommandResult, FakeResponse, HostProcess, PeerRequest, Peers, becomes_true, peer_address,
-  run_command, start_command, wait,
+  CommandResult, FakeResponse, HostProcess, PeerRequest, Peers, becomes_true, checkpoint,
+  peer_address, run_command, set_peer, start_command, wait, write_file,
 }
 import ./main
 import ./tiles { Tile }
@@ -132,5 +132,53 @@ test "however runs overlap, no archive's limit is exceeded, and each run prints 
     }
 
     expect Peers.busiest_window() <= requests and Peers.arrivals.size == 6 * starts.size
+  })
+}
+
+test "a run that has to wait sends nothing until its turn, not even for the limit" {
+  with_archives(() => {
+    first = start_run(slope_job)
+    expect becomes_true(1s, () => Peers.arrivals.size > 0)
+    since = checkpoint()
+    second = start_run(slope_job)
+
+    wait(1s)
+    expect first.exit_code() is none and since.outgoing_calls("GET /limit") == []
+    expect second.stderr() == "contours: waiting for another run to finish with this archive\n"
+    expect_whole_map(result_of(second))
+    expect since.outgoing_calls("GET /limit").size == 1
+  })
+}
+
+test "runs with the same home take turns, whatever other folders their settings name" {
+  with_archives(() => {
+    runs = ["", "XDG_STATE_HOME=/state"].map(
+      setting => start_command("{setting} --archive {peer_address("archive")} {slope_job}")
+    )
+    for run in runs { expect_whole_map(result_of(run)) }
+    expect Peers.busiest_window() == 10
+  })
+}
+
+test "a run with nowhere to keep track of turns warns, and goes on" {
+  home = each("", "/a_file")
+  with_archives(() => {
+    write_file("/a_file", "")
+    run = run_command("HOME={home} --archive {peer_address("archive")} {slope_job}")
+    expect_whole_map(run)
+    expect run.stderr.starts_with("contours: can't keep track of turns")
+    expect run.stderr.lines().size == 2 and Peers.busiest_window() == 10
+  })
+}
+
+test "a run that can't get the limit exits with 1 at once, and doesn't hold up the next" {
+  with_archives(() => {
+    _ = peer_address("archive")
+    set_peer("archive", :down)
+    for path in ["", "", "/surveys/2026/"] {
+      run = start_run(slope_job, path: path)
+      expect run.wait_for_exit(100ms) == 1 and run.stdout() == ""
+      expect run.stderr().starts_with("contours: can't get the archive's limit: ")
+    }
   })
 }

@@ -14,6 +14,8 @@ sys.dont_write_bytecode = True
 sys.path.insert(0, str(pathlib.Path(__file__).resolve().parent.parent / "demo"))
 from archive import Archive, hills
 
+os.environ["HOME"] = os.getcwd()
+
 
 def draw(ground, arguments, requests=1000, window_ms=10):
     """Returns the tiles that were requested, the segments as (level, start, end), and the notes."""

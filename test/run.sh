@@ -1,6 +1,7 @@
 #!/bin/sh
 # Checks that the built program, $PROGRAM, starts and reports an archive that isn't there.
 set -eu
+export HOME="$PWD"
 
 "$PROGRAM" --help | grep -q -- --smallest-tile
 

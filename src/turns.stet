@@ -1,0 +1,55 @@
+// Makes one user's runs take turns at an archive. A run only counts its own requests, and learns of
+// earlier ones from the archive's `used`, so two at once would each use the whole limit.
+//
+// Each archive has a file, which is locked for the length of a turn. The system drops the lock when
+// a run ends in any way, so a run that's gone can't keep the others out.
+import codec
+import io
+import settings
+import sha256
+import web
+
+// `file` is none if there's nowhere to keep track of turns.
+pub type Turn { file: io.File? }
+
+pub fn wait_for_turn(site: web.Site) -> Turn {
+  file = lock_file_for(site) catch e {
+    Log.line("contours: can't keep track of turns, so runs together may exceed the limit: {e}")
+    return Turn { file: none }
+  }
+
+  Turn { file }
+}
+
+// Call this once none of the run's requests can still be on its way.
+pub fn Turn.end(edit self) { @file = none }
+
+fn lock_file_for(site: web.Site) -> io.File {
+  // HOME comes first because a user's shells and scheduled jobs agree on it, and not on the others.
+  folder = settings.path("HOME/.local/state/contours")
+    else settings.path("XDG_STATE_HOME/contours")
+    else settings.path("LOCALAPPDATA/contours")
+    else fail settings.invalid("HOME", "it isn't set")
+  io.make_private_folders(folder)
+
+  file = io.open_to_write("{folder}/{file_name(site)}")
+  file.lock(0s) catch io.Error { reason: :busy, .. } {
+    Log.line("contours: waiting for another run to finish with this archive")
+    file.lock()
+  }
+
+  file
+}
+
+// Addresses with the same scheme, host and port get the same name, however those are spelt. It's a
+// hash because a host's name can be too long for a file's.
+fn file_name(site: web.Site) -> Text {
+  address = site.destination() else panic("an http or https address names a host")
+  host = match Url.host_kind(address.host) {
+    some(:v6(high, low)) => "[{high} {low}]"
+    else => address.host.trim_suffix(".")
+  }
+
+  scheme = if address.tls { "https" } else { "http" }
+  codec.hex(sha256.sha256("{scheme}://{host}:{address.port}"))
+}

@@ -1,0 +1,68 @@
+#!/usr/bin/env python3
+# Runs several copies of the built program, $PROGRAM, as real processes that share a home folder.
+import contextlib
+import os
+import pathlib
+import subprocess
+import sys
+import tempfile
+import threading
+
+sys.dont_write_bytecode = True
+sys.path.insert(0, str(pathlib.Path(__file__).resolve().parent.parent / "demo"))
+from archive import Archive
+
+os.environ["HOME"] = os.getcwd()
+SLOPE_JOB = "--area 0 0 320 320 --smallest-tile 20 --long-edge 3 101"
+
+
+@contextlib.contextmanager
+def slope_archive(requests, window_ms):
+    with Archive(0, lambda x, y: round(x), requests, window_ms) as archive:
+        threading.Thread(target=archive.serve_forever, daemon=True).start()
+        yield archive
+        archive.shutdown()
+
+    assert archive.refusals == 0, "the limit was exceeded"
+
+
+def start(archive, job=SLOPE_JOB, path=""):
+    """Starts a run in a folder of its own."""
+    command = [os.environ["PROGRAM"], "--archive", f"http://127.0.0.1:{archive.server_port}{path}", *job.split()]
+    pipe = subprocess.PIPE
+    return subprocess.Popen(command, cwd=tempfile.mkdtemp(dir="."), stdout=pipe, stderr=pipe, text=True)
+
+
+def finish(run):
+    """Returns what the run printed on standard output, and on standard error."""
+    try:
+        printed = run.communicate(timeout=60)
+    finally:
+        run.kill()
+
+    assert run.returncode == 0, printed[1]
+    return printed
+
+
+def runs_in_different_folders_take_turns():
+    with slope_archive(10, 500) as archive:
+        printed = [finish(run) for run in [start(archive, path=path) for path in ("", "/", "")]]
+
+    assert len(archive.tiles) == 120
+    assert all(out == printed[0][0] and out.count("LineString") == 320 for out, _ in printed)
+    assert sum("waiting for another run" in err for _, err in printed) == 2
+
+
+def a_map_that_nobody_reads_yet_does_not_hold_up_the_next_run():
+    with slope_archive(1000, 10) as archive:
+        first = start(archive, SLOPE_JOB + " " + " ".join(map(str, range(1, 320, 8))))
+        assert os.read(first.stdout.fileno(), 1) == b"{"
+        try:
+            finish(start(archive))
+            assert first.poll() is None, "the first map should be too large for its pipe"
+        finally:
+            finish(first)
+
+
+runs_in_different_folders_take_turns()
+a_map_that_nobody_reads_yet_does_not_hold_up_the_next_run()
