@@ -1,6 +1,7 @@
 // Whole runs of the slope job, against fake archives that note when each request arrives. Alone,
 // the job takes 40 tiles, and prints 320 segments and no notes.
 import json
+import unix
 import server/scenarios {
   CommandResult, FakeResponse, HostProcess, PeerRequest, Peers, becomes_true, checkpoint,
   peer_address, run_command, set_peer, start_command, wait, write_file,
@@ -16,7 +17,15 @@ data Arrival { archive: Text, tile: Tile, at: MonotonicTime }
 
 // Each archive states the same limit, and counts its own requests. None of them enforces it. The
 // ground's elevation in centimetres is x in metres.
-shared type Archives { requests: Int = 10, window: Duration = 500ms, arrivals: List<Arrival> = [] }
+shared type Archives {
+  requests: Int = 10,
+  window: Duration = 500ms,
+  arrivals: List<Arrival> = [],  // This includes those that are still on their way.
+  next_delay: Duration = 0s,
+}
+
+// The next tile request takes this long to reach its archive.
+fn Archives.delay_next(edit self, delay: Duration) { @next_delay = delay }
 
 fn Archives.used(self, archive: Str, now: MonotonicTime) -> Int {
   @arrivals.count(arrival => arrival.archive == archive and 0s <= now - arrival.at <= @window)
@@ -40,10 +49,14 @@ Archives is Peers {
 
     expect request.route.last() == "tile"
     tile = Tile { x: number(request, "x"), y: number(request, "y"), size: number(request, "size") }
-    @arrivals.push(Arrival { archive: request.peer, tile, at: now })
+    delay = replace(edit @next_delay, 0s)
+    @arrivals.push(Arrival { archive: request.peer, tile, at: now + delay })
 
     elevations = List.filled_by(121, i => tile.x + i % 11 * tile.size / 10)
-    FakeResponse { body: json.object().put("elevations", elevations).finish() }
+    FakeResponse {
+      body: json.object().put("elevations", elevations).finish(),
+      delay_ms: delay.ms(),
+    }
   }
 }
 
@@ -180,5 +193,28 @@ test "a run that can't get the limit exits with 1 at once, and doesn't hold up t
       expect run.wait_for_exit(100ms) == 1 and run.stdout() == ""
       expect run.stderr().starts_with("contours: can't get the archive's limit: ")
     }
+  })
+}
+
+test "a run that follows a stopped one allows for the request that was on its way" {
+  signal = each(unix.SignalKind.int, :kill)
+  delay = each(1s, 30s)
+  with_archives(() => {
+    Peers.set_limit(10, 2s)
+    Peers.delay_next(delay)
+    first = start_run(slope_job)
+    expect becomes_true(1s, () => Peers.arrivals.size == 1)
+    first.signal(signal)
+    expect first.wait_for_exit(10ms) is not none
+
+    second = result_of(start_run(slope_job))
+    expect Peers.busiest_window() == 10 and Peers.arrivals.size == 41
+    expect_whole_map(second)
+    expect second.stderr.contains("an earlier run was stopped")
+
+    since = checkpoint()
+    third = start_run(slope_job)
+    expect becomes_true(100ms, () => since.outgoing_calls("GET /limit").size == 1)
+    expect result_of(third).stderr == "contours: requests: 40, segments: 320, notes: 0\n"
   })
 }
