@@ -4,7 +4,7 @@ import json
 import unix
 import server/scenarios {
   CommandResult, FakeResponse, HostProcess, PeerRequest, Peers, becomes_true, checkpoint,
-  peer_address, run_command, set_peer, start_command, wait, write_file,
+  peer_address, power_loss, run_command, set_peer, start_command, wait, write_file,
 }
 import ./main
 import ./tiles { Tile }
@@ -216,5 +216,42 @@ test "a run that follows a stopped one allows for the request that was on its wa
     third = start_run(slope_job)
     expect becomes_true(100ms, () => since.outgoing_calls("GET /limit").size == 1)
     expect result_of(third).stderr == "contours: requests: 40, segments: 320, notes: 0\n"
+  })
+}
+
+type Ending = interrupted | killed | power_cut | left_running
+type Seconds = Int where 0 <= it <= 29
+
+// A run, which may be stopped while it waits for its turn, for the limit to clear or for a reply.
+// Its next tile request, or that of a run before it, takes `delay` to arrive.
+data Attempt { delay: Seconds, lasts: Seconds, ending: Ending }
+type Attempts = List<Attempt> where it.size <= 3
+
+test "however runs are stopped, the limit holds, and a later run prints its map" (
+  requests: Few,
+  window: Few,
+  attempts: Attempts,
+) {
+  with_archives(() => {
+    Peers.set_limit(requests, 3s * window)
+    runs = attempts.map(attempt => {
+      Peers.delay_next(1s * attempt.delay)
+      run = start_run(short_job)
+      wait(1s * attempt.lasts + 50ms)
+      match attempt.ending {
+        :interrupted => run.signal(:int)
+        :killed => run.signal(:kill)
+        :power_cut => power_loss()
+        :left_running => return run
+      }
+
+      expect run.wait_for_exit(10ms) is not none
+      run
+    })
+
+    last = result_of(start_run(short_job))
+    expect last.exit_code == 0 and last.stdout.count("LineString") == 4
+    for run in runs { _ = result_of(run) }
+    expect Peers.busiest_window() <= requests
   })
 }
