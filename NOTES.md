@@ -25,7 +25,7 @@
 
 ## Rules that must always hold
 1. No window of time sees more of my requests than the archive's stated limit, even when my runs
-   overlap.
+   overlap or I stop one.
 2. No tile is requested twice in a run.
 3. An edge straddles a level exactly when some level lies strictly between its two elevations.
 4. Denser points are asked for only in tiles that a long, straddling edge crosses, and never in a
@@ -57,6 +57,9 @@
   next run's `used` includes it. One that reaches the archive even later could break rule 1.
 - A turn lasts for all of a run's requests, but doesn't wait for its map to be read. Runs that are
   waiting go in no set order. A run that's suspended, as by Ctrl-Z, keeps its turn.
+- A run that's stopped at any point in its turn makes the next one at that archive wait the whole
+  30 s, however long after it starts, since the date isn't trusted. That wait comes before asking
+  for the limit, so also before finding that the archive is down.
 - An archive's host is the same whatever its case, with or without a final dot, and however an IPv6
   address is written. A port that's left out is the scheme's own. Two names for one machine, such as
   localhost and 127.0.0.1, are two archives.

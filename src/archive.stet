@@ -11,7 +11,7 @@ const timeout = 30s
 
 // How long a request is assumed to be able to linger in the network, or behind a gateway, after
 // we've stopped waiting for it.
-const longest_lateness = 30s
+pub const longest_lateness = 30s
 
 pub type HttpArchive { api: web.Client, pace: Pace }
   // The client would send a GET again by itself if it had a `retry`, or if a reused connection

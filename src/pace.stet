@@ -165,7 +165,7 @@ pub fn Pace.back_off(edit self, asked_for: Duration?) {
 // Waits until no request can still be on its way.
 pub fn Pace.wait_for_arrivals(self) { sleep(@all_arrived_by - Clock.monotonic()) }
 
-fn sleep(time: Duration) {
+pub fn sleep(time: Duration) {
   if time > 0s and tasks.sleep(time) is not :woke { fail Interrupted {} }
 }
 

@@ -4,7 +4,8 @@ import json
 import unix
 import server/scenarios {
   CommandResult, FakeResponse, HostProcess, PeerRequest, Peers, becomes_true, checkpoint,
-  peer_address, power_loss, run_command, set_peer, start_command, wait, write_file,
+  consistently, move_clock, peer_address, power_loss, run_command, set_peer, start_command, wait,
+  write_file,
 }
 import ./main
 import ./tiles { Tile }
@@ -253,5 +254,40 @@ test "however runs are stopped, the limit holds, and a later run prints its map"
     expect last.exit_code == 0 and last.stdout.count("LineString") == 4
     for run in runs { _ = result_of(run) }
     expect Peers.busiest_window() <= requests
+  })
+}
+
+test "a run that's stopped while it waits for a stopped one leaves that wait to the next" {
+  with_archives(() => {
+    Peers.set_limit(10, 2s)
+    Peers.delay_next(29s)
+    for _ in 0..2 {
+      run = start_run(slope_job)
+      wait(1s)
+      run.signal(:int)
+      expect run.wait_for_exit(10ms) is not none
+    }
+
+    since = checkpoint()
+    last = start_run(slope_job)
+    move_clock(each(-1h, 0s, 1h))
+    expect consistently(29s, () => since.outgoing_calls("GET") == [])
+    expect becomes_true(1100ms, () => since.outgoing_calls("GET /limit").size == 1)
+    expect_whole_map(result_of(last))
+    expect Peers.busiest_window() == 10 and Peers.arrivals.size == 41
+  })
+}
+
+test "a run that's stopped before its turn causes no wait" {
+  with_archives(() => {
+    first = start_run(slope_job)
+    wait(100ms)
+    second = start_run(slope_job)
+    wait(100ms)
+    second.signal(:int)
+    expect second.wait_for_exit(10ms) is not none
+
+    expect_whole_map(result_of(first))
+    expect start_run(slope_job).wait_for_exit(3s) == 0
   })
 }

@@ -3,17 +3,22 @@
 //
 // Each archive has a file, which is locked for the length of a turn. The system drops the lock when
 // a run ends in any way, so a run that's gone can't keep the others out.
+//
+// The file holds one byte during a turn, and is emptied at its end. So a run that finds the byte
+// knows that an earlier one was stopped, without that one having to do anything as it went.
 import codec
 import io
 import settings
 import sha256
 import web
+import ./archive { longest_lateness }
+import ./pace { sleep }
 
 // `file` is none if there's nowhere to keep track of turns.
 pub type Turn { file: io.File? }
 
 pub fn wait_for_turn(site: web.Site) -> Turn {
-  file = lock_file_for(site) catch e {
+  file = begin_turn(site) catch e {
     Log.line("contours: can't keep track of turns, so runs together may exceed the limit: {e}")
     return Turn { file: none }
   }
@@ -22,7 +27,41 @@ pub fn wait_for_turn(site: web.Site) -> Turn {
 }
 
 // Call this once none of the run's requests can still be on its way.
-pub fn Turn.end(edit self) { @file = none }
+pub fn Turn.end(edit self) {
+  file = @file.take() else return
+  set_mark(file, false) catch e {
+    Log.line("contours: can't keep track of turns, so the next run may wait needlessly: {e}")
+  }
+}
+
+fn begin_turn(site: web.Site) -> io.File {
+  // A turn never begins until a stopped run's last request has had 30 s to arrive.
+  claim if succeeds {
+    io.File.size returned 0 or any sleep(time) returned _ { time >= 30s }
+  }
+
+  // Nor does it begin until it would be noticed that this run was stopped.
+  claim if succeeds { last set_mark(_, is_in_use) returned _ and is_in_use }
+
+  file = lock_file_for(site)
+
+  // The time counts from now, and not from the stop, because the date may have been changed since.
+  if file.size() > 0 {
+    Log.line(
+      "contours: an earlier run was stopped, so waiting {longest_lateness} for its last request to arrive"
+    )
+    sleep(longest_lateness)
+  }
+
+  set_mark(file, true)
+  file
+}
+
+// This syncs because a machine can restart sooner than a late request arrives.
+fn set_mark(file: io.File, is_in_use: Bool) {
+  file.resize(if is_in_use { 1 } else { 0 })
+  file.sync()
+}
 
 fn lock_file_for(site: web.Site) -> io.File {
   // HOME comes first because a user's shells and scheduled jobs agree on it, and not on the others.

@@ -1,24 +1,28 @@
 #!/usr/bin/env python3
 # Runs several copies of the built program, $PROGRAM, as real processes that share a home folder.
+import concurrent.futures
 import contextlib
 import os
 import pathlib
+import signal
 import subprocess
 import sys
 import tempfile
 import threading
+import time
 
 sys.dont_write_bytecode = True
 sys.path.insert(0, str(pathlib.Path(__file__).resolve().parent.parent / "demo"))
 from archive import Archive
 
 os.environ["HOME"] = os.getcwd()
+signal.signal(signal.SIGINT, signal.default_int_handler)  # If it were ignored, the runs would ignore it too.
 SLOPE_JOB = "--area 0 0 320 320 --smallest-tile 20 --long-edge 3 101"
 
 
 @contextlib.contextmanager
-def slope_archive(requests, window_ms):
-    with Archive(0, lambda x, y: round(x), requests, window_ms) as archive:
+def slope_archive(requests, window_ms, ground=lambda x, y: round(x)):
+    with Archive(0, ground, requests, window_ms) as archive:
         threading.Thread(target=archive.serve_forever, daemon=True).start()
         yield archive
         archive.shutdown()
@@ -64,5 +68,31 @@ def a_map_that_nobody_reads_yet_does_not_hold_up_the_next_run():
             finish(first)
 
 
+def a_run_waits_after_one_that_was_stopped(stop):
+    """The fakes in src/runs.tests make the request late. This checks real signals and a real lock."""
+    is_asked, is_stopped = threading.Event(), threading.Event()
+
+    def slow_slope(x, y):
+        is_asked.set()
+        is_stopped.wait(30)
+        return round(x)
+
+    with slope_archive(10, 200, slow_slope) as archive:
+        archive.handle_error = lambda *_: None  # The stopped run can't be sent its reply.
+        first = start(archive)
+        assert is_asked.wait(30)
+        first.send_signal(stop)
+        first.communicate(timeout=5)
+        is_stopped.set()
+
+        began = time.monotonic()
+        out, err = finish(start(archive))
+        assert time.monotonic() - began >= 30 and "an earlier run was stopped" in err
+        assert out.count("LineString") == 320 and len(archive.tiles) == 41
+        assert finish(start(archive)) == (out, "contours: requests: 40, segments: 320, notes: 0\n")
+
+
 runs_in_different_folders_take_turns()
 a_map_that_nobody_reads_yet_does_not_hold_up_the_next_run()
+with concurrent.futures.ThreadPoolExecutor() as pool:
+    list(pool.map(a_run_waits_after_one_that_was_stopped, [signal.SIGINT, signal.SIGKILL]))
