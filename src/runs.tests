@@ -291,3 +291,38 @@ test "a run that's stopped before its turn causes no wait" {
     expect start_run(slope_job).wait_for_exit(3s) == 0
   })
 }
+
+// The archive starts to refuse connections while the run waits for room after its 15th tile.
+fn start_into_outage() -> HostProcess {
+  Peers.set_limit(15, 500ms)
+  run = start_run(slope_job)
+  wait(400ms)
+  expect Peers.arrivals.size == 15
+  set_peer("archive", :down)
+  run
+}
+
+test "a short outage costs no tiles" {
+  with_archives(() => {
+    run = start_into_outage()
+    wait(2s)
+    set_peer("archive", :ok)
+
+    result = result_of(run)
+    expect_whole_map(result)
+    expect result.stderr == "contours: requests: 40, segments: 320, notes: 0\n"
+    expect Peers.arrivals.size == 40 and Set.of(Peers.tiles_at("archive")).size == 40
+  })
+}
+
+test "if the archive never comes back, five tiles fail and the rest aren't requested" {
+  with_archives(() => {
+    run = start_into_outage()
+    expect run.wait_for_exit(31s * 5) is none
+
+    result = result_of(run)
+    expect result.exit_code == 3 and result.stdout.count("LineString") == 80
+    expect result.stdout.count("request_failed") == 5 and result.stdout.count("not_requested") == 4
+    expect result.stderr.ends_with("contours: requests: 15, segments: 80, notes: 9\n")
+  })
+}
