@@ -1,6 +1,6 @@
 // The archive is a scripted server on a simulated network, which notes when each request arrives.
 import client
-import fake_net
+import fake_net { ConnectOutcome }
 import test_peers { Step, response_steps, with_peers }
 
 with fake_net, Http = client.new_pool(quiet: true)
@@ -9,6 +9,7 @@ data Arrival { at_ms: Int, path: Text }
 data Exchange { delivered: List<Bool>, arrivals: List<Arrival> }
 
 const three_a_second = `{"requests":3,"window_ms":1000,"used":0}`
+const connects = ConnectOutcome.delay(0)
 
 fn tile_body(count: Int, item: Str) -> Text {
   `{"elevations":[` + List.filled_by(count, _ => "{item}").join(",") + "]}"
@@ -17,12 +18,18 @@ fn tile_body(count: Int, item: Str) -> Text {
 fn good_reply(after_ms: Int) -> List<Step> { response_steps(after_ms, 200, tile_body(121, "5")) }
 
 // Fetches `count` tiles in a row. `answer` gets the number of each request for a tile, from 0.
-fn exchange(limit: Str, count: Int, answer: fn(Int) -> List<Step>) -> Exchange {
+// `dials` says what becomes of each try at connecting, after the one for the limit.
+fn exchange(
+  limit: Str,
+  count: Int,
+  dials: [ConnectOutcome] = [],
+  answer: fn(Int) -> List<Step>,
+) -> Exchange {
   site = web.site("http://archive:80")
   var arrivals = List<Arrival>()
   outcome = with_peers(
     25h,
-    [test_peers.Server { port: 80 }],
+    [test_peers.Server { port: 80, dials: [connects] + dials + [connects] }],
     [],
     (event, received) => {
       request = test_peers.read_http_message(edit received) else return []
@@ -164,4 +171,64 @@ test "a tile whose body breaks off fails, even if what arrived is a whole tile" 
 test "no tile is requested unless the archive states a usable limit" {
   limit = each("", "\{}", `{"requests":0,"window_ms":1000,"used":0}`)
   expect exchange(limit, 1, _ => good_reply(5)) == Exchange { delivered: [], arrivals: [] }
+}
+
+table Obstacle  | outcome: ConnectOutcome  | lasts_ms: Int {
+  not_listening | :refused(:not_listening) | 0
+  unreachable   | :refused(:unreachable)   | 0
+  lookup_failed | :refused(:lookup_failed) | 0
+  silence       | :silent                  | 30_000
+}
+
+// What the archive does once a request reaches it, and how long that holds up the next one.
+table Answer | holds_up_ms: Int {
+  tile       | 0
+  not_found  | 0
+  fault      | 30_000
+  hang_up    | 30_000
+  reset      | 30_000
+  nothing    | 60_000
+}
+
+fn Answer.steps(self) -> List<Step> {
+  match self {
+    :tile => good_reply(0)
+    :not_found => response_steps(0, 404, "")
+    :fault => response_steps(0, 500, "")
+    :hang_up => [Step { action: :close }]
+    :reset => [Step { action: :reset }]
+    :nothing => []
+  }
+}
+
+// The first `blocked_tries` for a tile meet the obstacle.
+data Luck { blocked_tries: Tries, obstacle: Obstacle, answer: Answer }
+type Tries = Int where 0 <= it <= 6
+type Lucks = List<Luck> where it.size <= 6
+
+test "a tile reaches the archive exactly once if any of six tries connects, and on time" (
+  lucks: Lucks,
+) {
+  var dials = List<ConnectOutcome>()
+  var expected = List<Arrival>()
+  var answers = List<Answer>()
+  var at_ms = 0
+  for i, luck in lucks {
+    dials.append(List.filled(luck.blocked_tries, luck.obstacle.outcome))
+    at_ms += [0, 1, 3, 7, 15, 31, 31][luck.blocked_tries] * 1000
+    at_ms += luck.blocked_tries * luck.obstacle.lasts_ms
+    if luck.blocked_tries == 6 { continue }
+
+    dials.push(connects)
+    expected.push(Arrival { at_ms, path: "/tile?x={i * 8}&y=-16&size=8" })
+    answers.push(luck.answer)
+    at_ms += luck.answer.holds_up_ms
+  }
+
+  // There's just room for the tiles, so one would be late if a try that wasn't sent took any.
+  limit = `{"requests":6,"window_ms":3600000,"used":0}`
+  seen = exchange(limit, lucks.size, dials, i => answers[i].steps())
+  expect seen.delivered == lucks.map(luck => luck.blocked_tries < 6 and luck.answer is :tile)
+  expect seen.arrivals.map(arrival => arrival.path) == expected.map(arrival => arrival.path)
+  for i, arrival in seen.arrivals { expect 0 <= arrival.at_ms - expected[i].at_ms < 100 }
 }
