@@ -16,9 +16,6 @@
 - **Should the ground around a gap be refined?** It isn't, so one null at a coarse point blanks the
   four cells around it, which is 800 m across on a 16 km map. A whole hilltop can be lost that way,
   under a `no_data` note on its tile. Refining there would cost requests along every shore.
-- **Should a refused connection be waited out?** It counts as a failed tile, with no pause, so an
-  archive that's down for an instant ends the run. That request was never sent, so the tile could be
-  tried again later without being requested twice.
 - **Is asking for the limit free, and does the limit stay the same?** Both are taken to be so. An
   archive that counts `/limit` but leaves it out of `used` gets one request too many. One that lowers
   its limit during a run gets one too many after each pause, since the limit isn't read again.
@@ -26,7 +23,7 @@
 ## Rules that must always hold
 1. No window of time sees more of my requests than the archive's stated limit, even when my runs
    overlap or I stop one.
-2. No tile is requested twice in a run.
+2. No tile reaches the archive twice in a run. Once a request may have been sent, it's never repeated.
 3. An edge straddles a level exactly when some level lies strictly between its two elevations.
 4. Denser points are asked for only in tiles that a long, straddling edge crosses, and never in a
    tile below my smallest size.
@@ -47,6 +44,9 @@
 - If two tiles disagree about a point, the first elevation is used. A null never hides an elevation.
 - A cell with a corner that wasn't surveyed has no contours, and isn't refined.
 - Requests go one at a time, each on a new connection with 30 s to finish. Redirects aren't followed.
+- Any failure to connect is tried again, including a failed lookup, a TLS handshake that fails, and
+  30 s of silence. A try that wasn't sent takes no room in the limit, and isn't among the `requests`
+  in the summary. Only a tile's last try is reported. Asking for the limit is tried just once.
 - Each request counts for a thousandth longer than the stated window, plus up to 2 ms, in case the
   archive's clock is slow.
 - After a 429 or a 503, the tool pauses for a whole window, or for Retry-After if that's longer, up

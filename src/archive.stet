@@ -1,13 +1,16 @@
 // The survey archive's HTTP interface, which README.md describes.
-import error
 import json { Json }
 import web
-import ./pace { Pace, StatedLimit }
+import ./pace { Pace, StatedLimit, sleep }
 import ./survey { Archive }
 import ./terrain { Readings }
 import ./tiles { Tile }
 
 const timeout = 30s
+const pauses_between_tries = [1s, 2s, 4s, 8s, 16s]
+
+// `truncate_body` keeps the Retry-After of a refusal whose body breaks off.
+const tile_request = web.Request { truncate_body: true }
 
 // How long a request is assumed to be able to linger in the network, or behind a gateway, after
 // we've stopped waiting for it.
@@ -37,41 +40,84 @@ pub fn connect(site: web.Site) -> HttpArchive {
 
 pub HttpArchive is Archive {
   fn fetch(edit self, tile: Tile) -> Archive.fetch {
-    // A fetch sends at most one request, which waits for room first and is counted afterward.
-    claim web.Client.send.calls.size <= 1
-    claim before web.Client.send(_, _, _) { Pace.wait_for_room returned _ }
-    claim after web.Client.send(_, _, _) returned _ { Pace.count_request called }
-    claim never uses web.Http except [web.Client.send]
+    // Once a request may have been sent, it's never repeated.
+    claim before web.Client.send(_, _, _) {
+      every web.Client.send(_, _, _) returned earlier { earlier is :not_sent(_) }
+    }
+
+    claim never uses web.Http except [HttpArchive.try_request]
 
     // The request joins the same history as the earlier ones, which Pace keeps within the limit.
-    claim Pace.wait_for_room.calls.size == 1
-    claim @pace.history.follows((old @pace).history, web.Client.send.calls.size)
-
-    // The client doesn't turn that request into several, by trying again or following a redirect.
-    claim web.Http.send.calls.size <= 1
-    claim before web.Http.send(_, _, request) { request.max_redirects == 0 }
+    claim @pace.history.follows(
+      (old @pace).history,
+      if any web.Client.send(_, _, _) returned reply { reply is not :not_sent(_) } { 1 } else { 0 },
+    )
 
     // A pause is never cut short.
     claim @pace.resumes_at >= (old @pace).resumes_at
 
-    @pace.wait_for_room() catch _ { return :failed }
-    readings = @request(tile) catch e {
+    outcome = @request(tile) catch _ { return :failed }
+    is_unsent = outcome is :not_sent(_)
+    reply = outcome.require_success(tile_request).parse_json<TileReply>() catch e {
       Log.line("contours: can't get the {tile.size} m tile at {tile.x}, {tile.y}: {e}")
-      return :failed
+      return if is_unsent { :unsent } else { :failed }
     }
 
-    :delivered(readings)
+    :delivered(reply.elevations)
   }
 }
 
-// Call this before exiting. The next run learns of our requests from the archive's `used`, which
-// would leave out one that's still on its way.
+// Call this before ending the turn. The next run learns of our requests from the archive's `used`,
+// which would leave out one that's still on its way.
 pub fn HttpArchive.finish(self) {
   @pace.wait_for_arrivals() catch _ {}  // It only fails if the program is being stopped.
 }
 
-fn HttpArchive.request(edit self, tile: Tile) -> Readings fails error.Error {
-  proved require @pace.cleared_at is not none
+// Tries until a connection is made, or the pauses run out.
+fn HttpArchive.request(edit self, tile: Tile) -> web.SendResult {
+  claim @pace.resumes_at >= (old @pace).resumes_at
+  claim @pace.history.follows(
+    (old @pace).history,
+    if succeeds and result is not :not_sent(_) { 1 } else { 0 },
+  )
+  claim (succeeds and result is not :not_sent(_))
+    == any web.Client.send(_, _, _) returned reply { reply is not :not_sent(_) }
+  claim before web.Client.send(_, _, _) {
+    every web.Client.send(_, _, _) returned earlier { earlier is :not_sent(_) }
+  }
+
+  for pause in pauses_between_tries {
+    invariant @pace.history == (old @pace).history and @pace.resumes_at >= (old @pace).resumes_at
+
+    outcome = @try_request(tile)
+    if outcome is not :not_sent(_) { return outcome }
+    sleep(pause)
+  }
+
+  @try_request(tile)
+}
+
+fn HttpArchive.try_request(edit self, tile: Tile) -> web.SendResult {
+  // A try sends at most one request, which waits for room first and is counted afterward.
+  claim web.Client.send.calls.size <= 1 and Pace.wait_for_room.calls.size == 1
+  claim before web.Client.send(_, _, _) { Pace.wait_for_room returned _ }
+  claim after web.Client.send(_, _, _) returned reply {
+    if reply is not :not_sent(_) { Pace.count_request called }
+  }
+
+  claim never uses web.Http except [web.Client.send]
+
+  // Only a try that was sent adds to the history.
+  claim @pace.resumes_at >= (old @pace).resumes_at
+  claim if succeeds and result is not :not_sent(_) {
+    @pace.history.follows((old @pace).history, 1)
+  } else {
+    @pace.history == (old @pace).history
+  }
+
+  // The client doesn't turn that request into several, by trying again or following a redirect.
+  claim web.Http.send.calls.size <= 1
+  claim before web.Http.send(_, _, request) { request.max_redirects == 0 }
 
   // A request that may still be on its way is given 30 s more to arrive.
   claim before Pace.count_request(lateness: allowed) {
@@ -83,13 +129,13 @@ fn HttpArchive.request(edit self, tile: Tile) -> Readings fails error.Error {
     if reply.status() is some(429 | 503) { Pace.back_off called }
   }
 
-  // `truncate_body` keeps the Retry-After of a refusal whose body breaks off.
-  call = web.Request { truncate_body: true }
-  outcome = @api.send("/tile?x={tile.x}&y={tile.y}&size={tile.size}", call)
+  @pace.wait_for_room()
+  outcome = @api.send("/tile?x={tile.x}&y={tile.y}&size={tile.size}", tile_request)
+  if outcome is :not_sent(_) { return outcome }
+
   @pace.count_request(lateness: if may_still_arrive(outcome) { longest_lateness } else { 0s })
   if outcome.status() is some(429 | 503) { @pace.back_off(retry_after(outcome)) }
-
-  outcome.require_success(call).parse_json<TileReply>().elevations
+  outcome
 }
 
 fn retry_after(outcome: web.SendResult) -> Duration? {

@@ -18,7 +18,7 @@ fn tile_body(count: Int, item: Str) -> Text {
 fn good_reply(after_ms: Int) -> List<Step> { response_steps(after_ms, 200, tile_body(121, "5")) }
 
 // Fetches `count` tiles in a row. `answer` gets the number of each request for a tile, from 0.
-// `dials` says what becomes of each try at connecting, after the one for the limit.
+// `dials` says what becomes of each dial, after the one for the limit.
 fn exchange(
   limit: Str,
   count: Int,
@@ -173,11 +173,12 @@ test "no tile is requested unless the archive states a usable limit" {
   expect exchange(limit, 1, _ => good_reply(5)) == Exchange { delivered: [], arrivals: [] }
 }
 
-table Obstacle  | outcome: ConnectOutcome  | lasts_ms: Int {
-  not_listening | :refused(:not_listening) | 0
-  unreachable   | :refused(:unreachable)   | 0
-  lookup_failed | :refused(:lookup_failed) | 0
-  silence       | :silent                  | 30_000
+// If nothing answers, the client dials again every 10 s, until the try's 30 s are up.
+table Obstacle  | outcome: ConnectOutcome  | dials_per_try: Int | lasts_ms: Int {
+  not_listening | :refused(:not_listening) | 1                  | 0
+  unreachable   | :refused(:unreachable)   | 1                  | 0
+  lookup_failed | :refused(:lookup_failed) | 1                  | 0
+  silence       | :silent                  | 3                  | 30_000
 }
 
 // What the archive does once a request reaches it, and how long that holds up the next one.
@@ -214,7 +215,9 @@ test "a tile reaches the archive exactly once if any of six tries connects, and 
   var answers = List<Answer>()
   var at_ms = 0
   for i, luck in lucks {
-    dials.append(List.filled(luck.blocked_tries, luck.obstacle.outcome))
+    dials.append(
+      List.filled(luck.blocked_tries * luck.obstacle.dials_per_try, luck.obstacle.outcome)
+    )
     at_ms += [0, 1, 3, 7, 15, 31, 31][luck.blocked_tries] * 1000
     at_ms += luck.blocked_tries * luck.obstacle.lasts_ms
     if luck.blocked_tries == 6 { continue }

@@ -5,8 +5,9 @@ import ./tiles { Area, Length, Tile }
 import ./triangles { Point, Triangle, distance_squared }
 
 pub port Archive {
-  // Waits until the archive's limit allows a request, and then makes one.
-  fetch(tile: Tile) within forever -> delivered(Readings) | failed
+  // Waits until the archive's limit allows a request, and then makes one. The tile is `unsent` if
+  // no connection could be made, even after a while.
+  fetch(tile: Tile) within forever -> delivered(Readings) | failed | unsent
 }
 
 // After this many, the archive is taken to be down or to have shut us out, and is left alone.
@@ -66,8 +67,9 @@ pub fn run(job: Job) -> Survey {
         continue
       }
 
-      request_count += 1
-      if Archive.fetch(tile) is :delivered(readings) {
+      fetched = Archive.fetch(tile)
+      if fetched is not :unsent { request_count += 1 }
+      if fetched is :delivered(readings) {
         terrain.add(tile, readings)
         failures_in_a_row = 0
       } else {

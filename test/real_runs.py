@@ -1,5 +1,5 @@
 #!/usr/bin/env python3
-# Runs several copies of the built program, $PROGRAM, as real processes that share a home folder.
+# Runs the built program, $PROGRAM, with what only real processes have: locks, signals, pipes and sockets.
 import concurrent.futures
 import contextlib
 import os
@@ -21,8 +21,8 @@ SLOPE_JOB = "--area 0 0 320 320 --smallest-tile 20 --long-edge 3 101"
 
 
 @contextlib.contextmanager
-def slope_archive(requests, window_ms, ground=lambda x, y: round(x)):
-    with Archive(0, ground, requests, window_ms) as archive:
+def slope_archive(requests, window_ms, ground=lambda x, y: round(x), port=0):
+    with Archive(port, ground, requests, window_ms) as archive:
         threading.Thread(target=archive.serve_forever, daemon=True).start()
         yield archive
         archive.shutdown()
@@ -92,7 +92,29 @@ def a_run_waits_after_one_that_was_stopped(stop):
         assert finish(start(archive)) == (out, "contours: requests: 40, segments: 320, notes: 0\n")
 
 
+def a_short_outage_costs_no_tiles():
+    def slope(x, y):
+        if len(before.tiles) == 15:
+            before.socket.close()  # The 15th tile is still delivered.
+        return round(x)
+
+    port = int(os.environ["PORT"])
+    with Archive(port, slope, 1000, 10) as before:
+        run = start(before)
+        before.timeout = 30
+        for _ in range(1 + 15):
+            before.handle_request()
+
+    time.sleep(2)
+    with slope_archive(1000, 10, port=port) as after:
+        _, err = finish(run)
+
+    assert err == "contours: requests: 40, segments: 320, notes: 0\n"
+    assert len(before.tiles + after.tiles) == len(set(before.tiles + after.tiles)) == 40
+
+
 runs_in_different_folders_take_turns()
 a_map_that_nobody_reads_yet_does_not_hold_up_the_next_run()
+a_short_outage_costs_no_tiles()
 with concurrent.futures.ThreadPoolExecutor() as pool:
     list(pool.map(a_run_waits_after_one_that_was_stopped, [signal.SIGINT, signal.SIGKILL]))
