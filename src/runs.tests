@@ -14,11 +14,22 @@ with scenarios
 
 const slope_job = "--area 0 0 320 320 --smallest-tile 20 --long-edge 3 101"
 
+type Ground = slope | flat | shore
+
+// Takes metres, and gives centimetres.
+fn Ground.elevation(self, x: Int) -> Int {
+  match self {
+    :slope => x
+    :flat => 104
+    :shore => max(0, x - 104)
+  }
+}
+
 data Arrival { archive: Text, tile: Tile, at: MonotonicTime }
 
-// Each archive states the same limit, and counts its own requests. None of them enforces it. The
-// ground's elevation in centimetres is x in metres.
+// Each archive states the same limit, and counts its own requests. None of them enforces it.
 shared type Archives {
+  ground: Ground = :slope,
   requests: Int = 10,
   window: Duration = 500ms,
   arrivals: List<Arrival> = [],  // This includes those that are still on their way.
@@ -53,7 +64,7 @@ Archives is Peers {
     delay = replace(edit @next_delay, 0s)
     @arrivals.push(Arrival { archive: request.peer, tile, at: now + delay })
 
-    elevations = List.filled_by(121, i => tile.x + i % 11 * tile.size / 10)
+    elevations = List.filled_by(121, i => @ground.elevation(tile.x + i % 11 * tile.size / 10))
     FakeResponse {
       body: json.object().put("elevations", elevations).finish(),
       delay_ms: delay.ms(),
@@ -324,5 +335,32 @@ test "if the archive never comes back, five tiles fail and the rest aren't reque
     expect result.exit_code == 3 and result.stdout.count("LineString") == 80
     expect result.stdout.count("request_failed") == 5 and result.stdout.count("not_requested") == 4
     expect result.stderr.ends_with("contours: requests: 15, segments: 80, notes: 9\n")
+  })
+}
+
+fn Archives.set_ground(edit self, ground: Ground) { @ground = ground }
+
+test "a level that's exactly on coarse points gets notes there, and no more tiles" {
+  (ground, long_edge, level, segment_count, has_notes) = each(
+    (Ground.slope, 3, 104, 40, true),
+    (Ground.slope, 12, 104, 40, false),
+    (Ground.flat, 3, 104, 0, false),
+    (Ground.shore, 3, 0, 0, true),
+  )
+  with_archives(() => {
+    Peers.set_ground(ground)
+    run = result_of(
+      start_run("--area 0 0 320 320 --smallest-tile 20 --long-edge {long_edge} {level}")
+    )
+    expect run.exit_code == 0 and Peers.arrivals.size == 16
+    expect run.stdout.count("LineString") == segment_count
+
+    notes = run.stdout.lines().filter(line => line.contains("Polygon"))
+    expect notes.size == if has_notes { 4 } else { 0 }
+    for i, note in notes {
+      expect note.contains(`"reason":"on_level"`)
+      expect note.contains("coarse or missing") and note.contains("1 cm")
+      expect note.contains("[[[80.00,{i * 80}.00],[160.00,{i * 80}.00],")
+    }
   })
 }
