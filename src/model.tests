@@ -168,11 +168,15 @@ fn sides(triangle: Triangle) -> [(Point, Point); 3] {
   [(triangle.a, triangle.b), (triangle.b, triangle.c), (triangle.c, triangle.a)]
 }
 
+fn Model.is_long(self, from: Point, to: Point) -> Bool {
+  length_squared = (to.place.x - from.place.x).pow(2) + (to.place.y - from.place.y).pow(2)
+  length_squared > 10_000 * @job.long_edge * @job.long_edge
+}
+
 fn Model.has_long_straddling_edge(self, cell: ModelCell) -> Bool {
   for triangle in cell.triangles else [] {
     for (from, to) in sides(triangle) {
-      length_squared = (to.place.x - from.place.x).pow(2) + (to.place.y - from.place.y).pow(2)
-      if length_squared > 10_000 * @job.long_edge * @job.long_edge
+      if @is_long(from, to)
           and @job.levels.any(level => (from.elevation - level) * (to.elevation - level) < 0) {
         return true
       }
@@ -269,6 +273,36 @@ fn Model.may_end_at(self, place: Place) -> Bool {
     or @holes.any(((low, high)) => low.x <= place.x <= high.x and low.y <= place.y <= high.y)
 }
 
+// This asks nothing about straddling, so it doesn't share a mistake in the rule for refining.
+fn Model.expect_notes_on_coarse_segments(self, printed: Drawing) {
+  var ends = Set<(Int, Place)>()
+  for line in printed.lines {
+    ends.extend([(line.level, line.from), (line.level, line.to)])
+  }
+
+  for cell in @cells() {
+    is_coarse = (cell.triangles else []).any(
+      triangle => sides(triangle).any(
+        ((from, to)) => @is_long(from, to)
+          and @job.levels.any(
+            level => from.elevation < level <= to.elevation
+              and ends.has((level, place_of_level(from, to, level)))
+          )
+      )
+    )
+
+    // A `no_data` note is about another cell, so it doesn't say why.
+    expect not is_coarse
+      or printed.notes.any(
+        ((reason, low, high)) => reason != "no_data"
+          and low.x <= cell.low.x
+          and cell.high.x <= high.x
+          and low.y <= cell.low.y
+          and cell.high.y <= high.y
+      )
+  }
+}
+
 fn check(world: World) -> Drawing {
   job = world.job()
   var archive = WorldArchive { world }, model = Model { job }, text = ""
@@ -278,6 +312,7 @@ fn check(world: World) -> Drawing {
 
   model.replay(archive.served)
   model.draw()
+  model.expect_notes_on_coarse_segments(printed)
   expect Set.of(printed.notes) == Set.of(model.drawing.notes)
   expect printed.notes.size == model.drawing.notes.size
   expect Set.of(printed.lines) == Set.of(model.drawing.lines)

@@ -123,16 +123,38 @@ fn reason_for_note(cell: Cell, job: Job) -> Reason? {
   claim (result is some(:smallest_size))
     == (cell.denser is none and has_long_straddling_edge(cell, job))
 
+  // A cell in which a segment ends on a long edge is either refined or given a note.
+  claim if has_long_edge_with_contour(cell, job) {
+    result is not none or (cell.denser is not none and has_long_straddling_edge(cell, job))
+  }
+
   if cell.triangles is none { return :no_data }
   if cell.denser is none and needs_detail(cell, job) { return :smallest_size }
   none
 }
 
-spec fn is_long_and_straddles(from: Point, to: Point, job: Job) -> Bool {
+spec fn is_long(from: Point, to: Point, job: Job) -> Bool {
   (east, north) = (to.place.x - from.place.x, to.place.y - from.place.y)
-  (low, high) = (min(from.elevation, to.elevation), max(from.elevation, to.elevation))
   east * east + north * north > 10_000 * job.long_edge * job.long_edge
-    and any level in job.levels { low < level < high }
+}
+
+// This is the test that drawing uses: a segment only ends on an edge that brackets its level.
+spec fn is_long_and_brackets(from: Point, to: Point, job: Job) -> Bool {
+  (low, high) = (min(from.elevation, to.elevation), max(from.elevation, to.elevation))
+  is_long(from, to, job) and any level in job.levels { low < level <= high }
+}
+
+spec fn has_long_edge_with_contour(cell: Cell, job: Job) -> Bool {
+  triangles = cell.triangles else return false
+  any triangle in triangles {
+    Triangle { a, b, c } = triangle
+    is_long_and_brackets(a, b, job) or is_long_and_brackets(b, c, job) or is_long_and_brackets(c, a, job)
+  }
+}
+
+spec fn is_long_and_straddles(from: Point, to: Point, job: Job) -> Bool {
+  (low, high) = (min(from.elevation, to.elevation), max(from.elevation, to.elevation))
+  is_long(from, to, job) and any level in job.levels { low < level < high }
 }
 
 spec fn has_long_straddling_edge(cell: Cell, job: Job) -> Bool {
