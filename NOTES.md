@@ -1,24 +1,7 @@
 # Notes
 
 ## Open questions
-- **Which archive?** The spec names no archive and no protocol, so the tool has a small one of its
-  own, in which the archive states its limit and serves tiles (README.md). Another archive needs
-  changes in src/archive.stet.
-- **What is a "long" edge?** The spec doesn't say. It's one longer than `--long-edge`, which is 10 m
-  by default. It isn't derived from the smallest tile size, because the spec has those as two
-  separate reasons to stop.
-- **May a tile be asked for again after a failure?** "No tile is requested twice" is taken
-  literally, even after a 429 or a lost reply. The tile's area gets a note instead.
-- **Should a point that's exactly on a level cause refinement, or a note?** By the spec's strict test
-  it doesn't, so a contour that runs exactly through coarse points is drawn from those alone. With
-  elevations in whole metres that's common on gentle ground, where a whole map can come from the
-  coarse grid, with no note. For now, ask for a level 1 cm off, such as 501 for 500.
-- **Should the ground around a gap be refined?** It isn't, so one null at a coarse point blanks the
-  four cells around it, which is 800 m across on a 16 km map. A whole hilltop can be lost that way,
-  under a `no_data` note on its tile. Refining there would cost requests along every shore.
-- **Is asking for the limit free, and does the limit stay the same?** Both are taken to be so. An
-  archive that counts `/limit` but leaves it out of `used` gets one request too many. One that lowers
-  its limit during a run gets one too many after each pause, since the limit isn't read again.
+None.
 
 ## Rules that must always hold
 1. No window of time sees more of my requests than the archive's stated limit, even when my runs
@@ -30,6 +13,7 @@
 5. Every contour segment ends on triangle edges whose elevations bracket its level.
 6. Contours don't break where coarse and fine tiles meet.
 7. Wherever refinement stopped early or points are missing, a note says so.
+8. Wherever a segment ends on a long edge, a note says why.
 
 ## Other rules
 - The coarse tiles start at the area's south-west corner. Their size is the smallest size, doubled

@@ -29,3 +29,10 @@ pub fn straddles(a: Elevation, b: Elevation, levels: Levels) -> Bool {
   next = first_above(levels, min(a, b))
   next < levels.size and levels[next] < max(a, b)
 }
+
+pub fn is_on_level(elevation: Elevation, levels: Levels) -> Bool {
+  claim result == levels.has(elevation)
+
+  next = first_above(levels, elevation)
+  next > 0 and levels[next - 1] == elevation
+}

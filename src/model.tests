@@ -186,6 +186,20 @@ fn Model.has_long_straddling_edge(self, cell: ModelCell) -> Bool {
   false
 }
 
+fn Model.has_long_edge_on_level(self, cell: ModelCell) -> Bool {
+  for triangle in cell.triangles else [] {
+    for (from, to) in sides(triangle) {
+      if @is_long(from, to)
+          and from.elevation != to.elevation
+          and @job.levels.any(level => (from.elevation - level) * (to.elevation - level) == 0) {
+        return true
+      }
+    }
+  }
+
+  false
+}
+
 // Checks that each round asked for exactly the tiles that the mesh then called for, in any order.
 fn Model.replay(edit self, served: [Served]) {
   var wanted = Set.of(@job.area.coarse_tiles(@job.smallest)), handled = Set<Tile>(), next = 0
@@ -234,6 +248,8 @@ fn Model.draw(edit self) {
     } else if cell.quarter is none and @has_long_straddling_edge(cell) {
       @drawing.note("smallest_size", cell.tile)
     }
+
+    if @has_long_edge_on_level(cell) { @drawing.note("on_level", cell.tile) }
 
     for triangle in cell.triangles else [] {
       for level in @job.levels {
@@ -361,5 +377,6 @@ test "the same holds in large worlds" {
     }
   }
 
-  expect reasons == Set.of(["smallest_size", "no_data", "request_failed", "not_requested"])
+  expect reasons
+    == Set.of(["smallest_size", "on_level", "no_data", "request_failed", "not_requested"])
 }

@@ -1,5 +1,5 @@
 // Decides which tiles to ask for, and keeps track of where refinement had to stop.
-import ./levels { Levels, straddles }
+import ./levels { Levels, is_on_level, straddles }
 import ./terrain { Cell, Readings, Terrain }
 import ./tiles { Area, Length, Tile }
 import ./triangles { Point, Triangle, distance_squared }
@@ -19,6 +19,7 @@ pub data Job { area: Area, levels: Levels, smallest: Length, long_edge: Length }
 // `lacks_tile` says that the archive didn't deliver a tile that was needed.
 pub table Reason | lacks_tile: Bool | explanation: Str {
   smallest_size  | false            | "Long edges still straddle a level at the smallest tile size."
+  on_level       | false            | "Points lie exactly on a level, so contours may be coarse or missing. Try a level 1 cm off."
   no_data        | false            | "The archive has no elevation for some points, so contours may have gaps."
   request_failed | true             | "The request for this tile failed, so contours are coarse or missing."
   not_requested  | true             | "The archive kept failing, so this tile wasn't requested."
@@ -106,31 +107,43 @@ fn tiles_to_refine(terrain: Terrain, last_round: [Tile], job: Job) -> List<Tile>
 }
 
 fn notes_on(terrain: Terrain, job: Job) -> List<Note> {
-  claim every reason_for_note(cell, _) returned found {
-    if found is some(reason) { result.has(Note { tile: cell.tile, reason }) }
+  claim every reasons_for_notes(cell, _) returned reasons {
+    every reason in reasons { result.has(Note { tile: cell.tile, reason }) }
   }
 
   var notes = Set<Note>()
   terrain.each_cell(cell => {
-    if reason_for_note(cell, job) is some(reason) { notes.add(Note { tile: cell.tile, reason }) }
+    for reason in reasons_for_notes(cell, job) { notes.add(Note { tile: cell.tile, reason }) }
   })
 
   notes.keys()
 }
 
-fn reason_for_note(cell: Cell, job: Job) -> Reason? {
-  claim (result is some(:no_data)) == (cell.triangles is none)
-  claim (result is some(:smallest_size))
-    == (cell.denser is none and has_long_straddling_edge(cell, job))
+fn reasons_for_notes(cell: Cell, job: Job) -> List<Reason> {
+  claim result.has(:no_data) == (cell.triangles is none)
+  claim result.has(:smallest_size) == (cell.denser is none and has_long_straddling_edge(cell, job))
+  claim result.has(:on_level)
+    == has_edge(cell, (from, to) => is_long_and_leaves_level(from, to, job))
 
   // A cell in which a segment ends on a long edge is either refined or given a note.
-  claim if has_long_edge_with_contour(cell, job) {
-    result is not none or (cell.denser is not none and has_long_straddling_edge(cell, job))
+  claim if has_edge(cell, (from, to) => is_long_and_brackets(from, to, job)) {
+    not result.is_empty() or (cell.denser is not none and has_long_straddling_edge(cell, job))
   }
 
-  if cell.triangles is none { return :no_data }
-  if cell.denser is none and needs_detail(cell, job) { return :smallest_size }
-  none
+  if cell.triangles is none { return [:no_data] }
+
+  var reasons = List<Reason>()
+  if cell.denser is none and needs_detail(cell, job) { reasons.push(:smallest_size) }
+  if has_coarse_edge_from_level(cell, job) { reasons.push(:on_level) }
+  reasons
+}
+
+spec fn has_edge(cell: Cell, is_wanted: fn(Point, Point) -> Bool) -> Bool {
+  triangles = cell.triangles else return false
+  any triangle in triangles {
+    Triangle { a, b, c } = triangle
+    is_wanted(a, b) or is_wanted(b, c) or is_wanted(c, a)
+  }
 }
 
 spec fn is_long(from: Point, to: Point, job: Job) -> Bool {
@@ -144,27 +157,19 @@ spec fn is_long_and_brackets(from: Point, to: Point, job: Job) -> Bool {
   is_long(from, to, job) and any level in job.levels { low < level <= high }
 }
 
-spec fn has_long_edge_with_contour(cell: Cell, job: Job) -> Bool {
-  triangles = cell.triangles else return false
-  any triangle in triangles {
-    Triangle { a, b, c } = triangle
-    is_long_and_brackets(a, b, job) or is_long_and_brackets(b, c, job) or is_long_and_brackets(c, a, job)
-  }
-}
-
 spec fn is_long_and_straddles(from: Point, to: Point, job: Job) -> Bool {
   (low, high) = (min(from.elevation, to.elevation), max(from.elevation, to.elevation))
   is_long(from, to, job) and any level in job.levels { low < level < high }
 }
 
+spec fn is_long_and_leaves_level(from: Point, to: Point, job: Job) -> Bool {
+  is_long(from, to, job)
+    and from.elevation != to.elevation
+    and (job.levels.has(from.elevation) or job.levels.has(to.elevation))
+}
+
 spec fn has_long_straddling_edge(cell: Cell, job: Job) -> Bool {
-  triangles = cell.triangles else return false
-  any triangle in triangles {
-    Triangle { a, b, c } = triangle
-    is_long_and_straddles(a, b, job)
-      or is_long_and_straddles(b, c, job)
-      or is_long_and_straddles(c, a, job)
-  }
+  has_edge(cell, (from, to) => is_long_and_straddles(from, to, job))
 }
 
 fn needs_detail(cell: Cell, job: Job) -> Bool {
@@ -180,7 +185,29 @@ fn needs_detail(cell: Cell, job: Job) -> Bool {
 fn is_too_coarse(from: Point, to: Point, job: Job) -> Bool {
   claim result == is_long_and_straddles(from, to, job)
 
+  are_far_apart(from, to, job) and straddles(from.elevation, to.elevation, job.levels)
+}
+
+// An edge doesn't straddle a level that one of its ends is on, so that level never gets it refined.
+fn has_coarse_edge_from_level(cell: Cell, job: Job) -> Bool {
+  triangles = cell.triangles else return false
+  triangles.any(triangle => {
+    Triangle { a, b, c } = triangle
+    is_coarse_from_level(a, b, job)
+      or is_coarse_from_level(b, c, job)
+      or is_coarse_from_level(c, a, job)
+  })
+}
+
+fn is_coarse_from_level(from: Point, to: Point, job: Job) -> Bool {
+  claim result == is_long_and_leaves_level(from, to, job)
+
+  from.elevation != to.elevation
+    and are_far_apart(from, to, job)
+    and (is_on_level(from.elevation, job.levels) or is_on_level(to.elevation, job.levels))
+}
+
+fn are_far_apart(from: Point, to: Point, job: Job) -> Bool {
   longest = i128(job.long_edge * 100)
   distance_squared(from.place, to.place) > longest * longest
-    and straddles(from.elevation, to.elevation, job.levels)
 }

@@ -78,6 +78,13 @@ test "a level that's exactly on the points isn't straddled" {
   expect survey_of(Job { ..strip, levels: [960] }, FakeArchive { ground: :slope }).1 == coarse
 }
 
+test "a tile gets an on_level note beside any other" {
+  job = Job { ..strip, levels: [960, 1010], smallest: 80 }
+  (survey, _) = survey_of(job, FakeArchive { ground: :slope })
+  tile = tile_at(80, 0, 80)
+  expect survey.notes == [Note { tile, reason: :on_level }, Note { tile, reason: :smallest_size }]
+}
+
 test "a tile that fails gets a note, and nothing inside it is requested" {
   broken = each(tile_at(80, 0, 80), tile_at(80, 0, 40))
   (survey, requests) = survey_of(strip, FakeArchive { ground: :slope, broken: [broken] })

@@ -63,7 +63,16 @@ def a_cone_gives_circles_under_a_tight_limit():
 
 def hills_are_drawn_from_thousands_of_tiles():
     tiles, segments, notes = draw(hills, "--area 0 0 2048 2048 --smallest-tile 4 --long-edge 1 -1000 3000 8000")
-    assert notes == [] and 4000 < len(tiles) < (2048 // 4) ** 2 / 50
+    assert 4000 < len(tiles) < (2048 // 4) ** 2 / 50
+
+    # The only notes are where one of the points that were served is exactly on a level.
+    served = {(x + i * size / 10, y + j * size / 10) for x, y, size in tiles for i in range(11) for j in range(11)}
+    on_level = [place for place in served if hills(*place) in (-1000, 3000, 8000)]
+    for note in notes:
+        (west, south), _, (east, north), *_ = note["geometry"]["coordinates"][0]
+        assert note["properties"]["reason"] == "on_level"
+        assert any(west <= x <= east and south <= y <= north for x, y in on_level)
+
     assert_closed(segments)
     assert all(abs(hills(*start) - level) <= 1 for level, start, _ in segments)
 
