@@ -175,6 +175,16 @@ test "a run that has to wait sends nothing until its turn, not even for the limi
   })
 }
 
+test "a run waits for its turn however long that takes, and says so just once" {
+  with_archives(() => {
+    Peers.set_limit(10, 50s)
+    runs = List.filled_by(2, _ => start_run(slope_job))
+    summary = "contours: requests: 40, segments: 320, notes: 0\n"
+    expect runs.map(run => result_of(run).stderr).sorted()
+      == [summary, "contours: waiting for another run to finish with this archive\n" + summary]
+  })
+}
+
 test "runs with the same home take turns, whatever other folders their settings name" {
   with_archives(() => {
     runs = ["", "XDG_STATE_HOME=/state"].map(

@@ -35,6 +35,9 @@ pub fn Turn.end(edit self) {
 }
 
 fn begin_turn(site: web.Site) -> io.File {
+  // The mark is only read under the lock, since it's also there during another run's turn.
+  claim before io.File.size(_) { io.File.lock returned _ }
+
   // A turn never begins until a stopped run's last request has had 30 s to arrive.
   claim if succeeds {
     io.File.size returned 0 or any sleep(time) returned _ { time >= 30s }
@@ -72,12 +75,19 @@ fn lock_file_for(site: web.Site) -> io.File {
   io.make_private_folders(folder)
 
   file = io.open_to_write("{folder}/{file_name(site)}")
-  file.lock(0s) catch io.Error { reason: :busy, .. } {
+  if not try_lock(file, 0s) {
     Log.line("contours: waiting for another run to finish with this archive")
-    file.lock()
+
+    // A wait with no end would tell the user, after 10 s, to end the other run.
+    while not try_lock(file, 1m) {}
   }
 
   file
+}
+
+fn try_lock(file: io.File, wait: Duration) -> Bool {
+  file.lock(wait) catch io.Error { reason: :busy, .. } { return false }
+  true
 }
 
 // Addresses with the same scheme, host and port get the same name, however those are spelt. It's a
