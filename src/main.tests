@@ -186,6 +186,7 @@ test "an archive that doesn't state its limit isn't asked for tiles" {
 test "a wrong command line is refused before any request" {
   (arguments, complaint) = each(
     ("--area 0 0 0 4 --smallest-tile 20 100", "west less than east"),
+    ("--area 320 0 0 320 --smallest-tile 20 101", "--area"),
     ("--area 0 4 4 0 --smallest-tile 20 100", "south less than north"),
     ("--area 0 0 4 100000001 --smallest-tile 20 100", "--area"),
     ("--area 0 0 4 4 --smallest-tile 0 100", "--smallest-tile"),

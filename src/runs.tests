@@ -210,8 +210,12 @@ test "a run that can't get the limit exits with 1 at once, and doesn't hold up t
   with_archives(() => {
     _ = peer_address("archive")
     set_peer("archive", :down)
-    for path in ["", "", "/surveys/2026/"] {
-      run = start_run(slope_job, path: path)
+    for (path, job) in [
+      ("", slope_job),
+      ("", slope_job),
+      ("/surveys/2026/", "--area 0 0 320 320 --smallest-tile 20 104"),
+    ] {
+      run = start_run(job, path: path)
       expect run.wait_for_exit(100ms) == 1 and run.stdout() == ""
       expect run.stderr().starts_with("contours: can't get the archive's limit: ")
     }
