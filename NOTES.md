@@ -37,8 +37,8 @@ None.
   to a day. It does so even if the rest of that reply breaks off. A date in Retry-After is read by
   this machine's clock.
 - If a request was sent and got a 5xx or no reply, the tool pauses for 30 s, in case it's still on its
-  way. If that was the last request, it prints the map and then pauses before it exits, so that the
-  next run's `used` includes it. One that reaches the archive even later could break rule 1.
+  way. If that was the last request, it prints the map during that pause, and keeps its turn until
+  the end of it, so that the next run's `used` includes the request.
 - A turn lasts for all of a run's requests, but doesn't wait for its map to be read. Runs that are
   waiting go in no set order. A run that's suspended, as by Ctrl-Z, keeps its turn.
 - A run that's stopped at any point in its turn makes the next one at that archive wait the whole
