@@ -87,6 +87,8 @@ fn HttpArchive.request(edit self, tile: Tile) -> web.SendResult {
   }
 
   for pause in pauses_between_tries {
+    // Nothing has been sent or counted so far.
+    invariant every web.Client.send(_, _, _) returned earlier { earlier is :not_sent(_) }
     invariant @pace.history == (old @pace).history and @pace.resumes_at >= (old @pace).resumes_at
 
     outcome = @try_request(tile)
@@ -108,6 +110,8 @@ fn HttpArchive.try_request(edit self, tile: Tile) -> web.SendResult {
   claim never uses web.Http except [web.Client.send]
 
   // Only a try that was sent adds to the history.
+  claim (succeeds and result is not :not_sent(_))
+    == any web.Client.send(_, _, _) returned reply { reply is not :not_sent(_) }
   claim @pace.resumes_at >= (old @pace).resumes_at
   claim if succeeds and result is not :not_sent(_) {
     @pace.history.follows((old @pace).history, 1)
