@@ -141,7 +141,8 @@ test "a run whose reader has gone exits with 1, and still waits for its last req
   })
 }
 
-// A kill can come after a note is printed, and before the program gets to choose its exit code.
+// A kill can come after a note or an error is printed, and before the program gets to choose its
+// exit code.
 const killed_by_simulation = 137
 
 test "whatever fails, the limit holds, no tile is requested twice, and gaps are reported" {
@@ -153,11 +154,21 @@ test "whatever fails, the limit holds, no tile is requested twice, and gaps are 
         == ["contours: requests: 6, segments: 4, notes: 1"]
     }
 
+    if run.exit_code == killed_by_simulation { return }
     if run.stderr.contains("the output is incomplete") {
       expect run.exit_code == 1
-    } else if run.exit_code != killed_by_simulation {
+    } else {
       expect (run.exit_code == 3) == run.stdout.contains("request_failed")
     }
+  })
+}
+
+test "a run that's killed as it ends its turn doesn't shut out the next" {
+  faults = "error(Stdout.write_unbuffered, 1, failed(other)), crash(Disk.resize, 2)"
+  with_archive(() => {
+    run = simulate(replay: faults, () => contours(strip))
+    expect run.exit_code == killed_by_simulation and run.stderr.contains("the output is incomplete")
+    expect contours(strip).exit_code == 0 and Peers.arrivals.size == 12
   })
 }
 
