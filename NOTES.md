@@ -14,6 +14,12 @@ None.
 6. Contours don't break where coarse and fine tiles meet.
 7. Wherever refinement stopped early or points are missing, a note says so.
 8. Wherever a segment ends on a long edge, a note says why.
+9. A store never changes the map. While the archive's elevations stay the same, a run that gets every
+   tile it needs prints exactly what it would without one.
+10. A tile that's soundly saved is never requested again.
+11. Each delivered tile is saved before the next request is sent, if there's a store that can take it.
+12. An archive's address can't be read from the store.
+13. No run sends more tile requests than its cap.
 
 ## Other rules
 - The coarse tiles start at the area's south-west corner. Their size is the smallest size, doubled
@@ -39,15 +45,26 @@ None.
 - If a request was sent and got a 5xx or no reply, the tool pauses for 30 s, in case it's still on its
   way. If that was the last request, it prints the map during that pause, and keeps its turn until
   the end of it, so that the next run's `used` includes the request.
-- A turn lasts for all of a run's requests, but doesn't wait for its map to be read. Runs that are
-  waiting go in no set order. A run that's suspended, as by Ctrl-Z, keeps its turn.
-- A run that's stopped at any point in its turn makes the next one at that archive wait the whole
-  30 s, however long after it starts, since the date isn't trusted. That wait comes before asking
-  for the limit, so also before finding that the archive is down.
+- A run asks for its turn when it comes to the first tile that it has to request. The turn lasts until
+  it has dealt with every tile, but doesn't wait for its map to be read. Runs that are waiting go in
+  no set order. A run that's suspended, as by Ctrl-Z, keeps its turn.
+- A run that's waiting for its turn doesn't look in the store again until it gets it. If it then has
+  nothing left to request, it doesn't ask for the limit or wait for a stopped run.
+- A run that's stopped in its turn, once it has found a tile to request there, makes the next one with
+  a tile to request at that archive wait the whole 30 s, however long after it starts, since the date
+  isn't trusted. That wait comes before asking for the limit, so also before finding that the archive
+  is down.
 - An archive's host is the same whatever its case, with or without a final dot, and however an IPv6
   address is written. A port that's left out is the scheme's own. Two names for one machine, such as
-  localhost and 127.0.0.1, are two archives.
-- The map is printed at the end, and no tile is saved, so a run that's interrupted starts over.
+  localhost and 127.0.0.1, are two archives. That goes for the store too, where paths and queries are
+  compared as they're written, apart from one trailing slash on the path.
+- The map is printed at the end, so a run that's interrupted prints none. Without a store, it starts over.
+- A tile's file that holds another tile, or another archive's, counts as altered. Each damaged tile
+  gets one warning, even if the run can't request it.
+- A saved tile that can't be read, as for lack of permission, counts as not saved. That gets one warning
+  in all.
+- After a tile couldn't be saved, the run still tries to save the later ones.
+- A tile that's over the cap isn't a failure, and doesn't count toward five in a row.
 - A reader that closes the pipe early, as `head` does, counts as a map that couldn't be written.
 - The area's coordinates must be within 100,000 km of zero, and elevations and levels within 100 km.
   A tile with an elevation beyond that counts as failed.
