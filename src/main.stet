@@ -10,7 +10,7 @@ import web
 import ./archive
 import ./geojson
 import ./levels { Elevation, sorted_levels }
-import ./survey { Archive, Job, Survey }
+import ./survey { Archive, Job, Progress, Survey }
 import ./tiles { Area, Length, Metres }
 import ./turns { Turn }
 
@@ -44,25 +44,25 @@ const bytes_per_write = 64 * 1024
 // The limit is asked for once, and every other request is a fetch by the one survey. So what's
 // proved of a survey and of its pace holds for the whole run.
 claim never uses web.Http except [archive.connect, archive.HttpArchive.fetch]
-claim never uses Archive except [survey.run]
+claim never uses Archive except [Progress.fetch_rest]
 
 // If the reader has gone, other ways of printing end the program, and skip the wait before exiting.
 claim never uses Stdout except [io.write_stdout, cli.read, cli.report]
 
 fn main() -> u8 {
-  claim archive.connect.calls.size <= 1 and survey.run.calls.size <= 1
+  claim archive.connect.calls.size <= 1 and Progress.fetch_rest.calls.size <= 1
 
   // However the survey and the printing go, the run waits for its last request before it exits.
-  claim after survey.run(_) returned _ { archive.HttpArchive.finish called }
+  claim after Progress.fetch_rest(_) returned _ { archive.HttpArchive.finish called }
 
   // Nothing is sent before the run's turn or after it. The turn lasts until every request has
   // arrived, and it's ended however the run goes.
   claim turns.wait_for_turn.calls.size <= 1
   claim before archive.connect(address) { turns.wait_for_turn(address) returned _ }
   claim before archive.connect(_) { Turn.end never called }
-  claim before survey.run(_) { Turn.end never called }
+  claim before Progress.fetch_rest(_) { Turn.end never called }
   claim before Turn.end(_) {
-    survey.run never called or archive.HttpArchive.finish returned _
+    Progress.fetch_rest never called or archive.HttpArchive.finish returned _
   }
 
   claim after turns.wait_for_turn(_) returned _ { Turn.end called }
@@ -80,6 +80,8 @@ fn main() -> u8 {
     long_edge: options.long_edge,
   }
 
+  var progress = Progress(job)
+
   // The pool is quiet because each failure is reported where it's known which tile it was.
   with Http = client.new_pool(quiet: true) {
     var turn = turns.wait_for_turn(site)
@@ -88,7 +90,8 @@ fn main() -> u8 {
       return io.report(exit_no_map, "contours: can't get the archive's limit: {e}")
     }
 
-    finished = with Archive = edit source { survey.run(job) }
+    with Archive = edit source { progress.fetch_rest() }
+    finished = progress.finish()
 
     // The turn doesn't wait for the printing, since the map's reader may be waiting for another
     // run.

@@ -4,7 +4,7 @@
 import json
 import ./geojson
 import ./levels { Elevation, sorted_levels }
-import ./survey { Archive, Job }
+import ./survey { Archive, Job, Progress }
 import ./terrain { Readings }
 import ./tiles { Area, Place, Tile }
 import ./triangles { Point, Triangle, triangulate }
@@ -322,8 +322,9 @@ fn Model.expect_notes_on_coarse_segments(self, printed: Drawing) {
 fn check(world: World) -> Drawing {
   job = world.job()
   var archive = WorldArchive { world }, model = Model { job }, text = ""
-  finished = with Archive = edit archive { survey.run(job) }
-  _ = geojson.write(finished, job.levels, bytes => text.add(bytes.utf8_lossy()))
+  var progress = Progress(job)
+  with Archive = edit archive { progress.fetch_rest() }
+  _ = geojson.write(progress.finish(), job.levels, bytes => text.add(bytes.utf8_lossy()))
   printed = read_drawing(text)
 
   model.replay(archive.served)

@@ -29,17 +29,50 @@ pub data Note { tile: Tile, reason: Reason }
 
 pub data Survey { terrain: Terrain, notes: List<Note>, request_count: Int }
 
-// Fetches the coarse grid, and then refines it a round at a time until nothing more can be done.
-pub fn run(job: Job) -> Survey {
+// A survey that's under way. It starts with the coarse grid, and refines that a round at a time.
+pub type Progress {
+  pub readonly job: Job,
+  terrain: Terrain,
+  round: List<Tile>,
+  next_in_round: Size = 0,
+  handled: Set<Tile> = Set(),
+  notes: List<Note> = [],
+  request_count: Int = 0,
+  failures_in_a_row: Int = 0,
+}
+  claim @terrain.smallest == @job.smallest
+  claim every tile in @round { tile.size >= @job.smallest }
+
+pub fn Progress.new(job: Job) -> Progress {
+  Progress {
+    job,
+    terrain: Terrain(job.area, job.smallest),
+    round: job.area.coarse_tiles(job.smallest),
+  }
+}
+
+// Goes as far as it can without the archive, and returns the tile that has to be requested next.
+pub fn Progress.advance(edit self) -> Tile? {
+  while @next_tile() is some(tile) {
+    if @failures_in_a_row < max_failures_in_a_row { return tile }
+    @notes.push(Note { tile, reason: :not_requested })
+    @handled.add(tile)
+  }
+
+  none
+}
+
+// Goes on until nothing more can be done.
+pub fn Progress.fetch_rest(edit self) {
   // No tile is requested twice.
   claim before Archive.fetch(tile) { Archive.fetch(tile) never called }
 
   // No tile is below the smallest size.
-  claim before Archive.fetch(tile) { tile.size >= job.smallest }
+  claim before Archive.fetch(tile) { tile.size >= (old @job).smallest }
 
   // Each tile that the archive fails to deliver gets a note.
   claim every Archive.fetch(tile) returned reply {
-    reply is :delivered(_) or result.notes.has(Note { tile, reason: :request_failed })
+    reply is :delivered(_) or @notes.has(Note { tile, reason: :request_failed })
   }
 
   // The mesh only gets what the archive delivered, as the tile that it was delivered for.
@@ -52,38 +85,42 @@ pub fn run(job: Job) -> Survey {
     if reply is :delivered(_) { Terrain.add(tile: tile) called }
   }
 
-  var terrain = Terrain(job.area, job.smallest), notes = List<Note>()
-  var handled = Set<Tile>(), request_count = 0, failures_in_a_row = 0
-  var wanted = job.area.coarse_tiles(job.smallest)
-  while wanted.any(tile => not handled.has(tile)) {
-    invariant every Archive.fetch(earlier) returned _ { handled.has(earlier) }
-    invariant terrain.smallest == job.smallest
-    invariant every tile in wanted { tile.size >= job.smallest }
+  while @advance() is some(tile) {
+    invariant every Archive.fetch(earlier) returned _ { @handled.has(earlier) }
 
-    for tile in wanted {
-      if handled.has(tile) { continue }
-      handled.add(tile)
-      if failures_in_a_row == max_failures_in_a_row {
-        notes.push(Note { tile, reason: :not_requested })
-        continue
-      }
-
-      fetched = Archive.fetch(tile)
-      if fetched is not :unsent { request_count += 1 }
-      if fetched is :delivered(readings) {
-        terrain.add(tile, readings)
-        failures_in_a_row = 0
-      } else {
-        notes.push(Note { tile, reason: :request_failed })
-        failures_in_a_row += 1
-      }
+    @handled.add(tile)
+    fetched = Archive.fetch(tile)
+    if fetched is not :unsent { @request_count += 1 }
+    if fetched is :delivered(readings) {
+      @terrain.add(tile, readings)
+      @failures_in_a_row = 0
+    } else {
+      @notes.push(Note { tile, reason: :request_failed })
+      @failures_in_a_row += 1
     }
+  }
+}
 
-    wanted = tiles_to_refine(terrain, wanted, job)
+// Call this once there's no tile left to request.
+pub fn Progress.finish(take self) -> Survey {
+  claim every note in (old self).notes { result.notes.has(note) }
+
+  notes = @notes + notes_on(@terrain, @job)
+  Survey { terrain: @terrain, notes, request_count: @request_count }
+}
+
+// Returns the first tile that's wanted and hasn't been handled.
+fn Progress.next_tile(edit self) -> Tile? {
+  while @round.get(@next_in_round) is some(tile) {
+    if not @handled.has(tile) { return tile }
+    @next_in_round += 1
+    if @next_in_round == @round.size {
+      wanted = tiles_to_refine(@terrain, @round, @job)
+      if wanted.any(each => not @handled.has(each)) { (@round, @next_in_round) = (wanted, 0) }
+    }
   }
 
-  notes.append(notes_on(terrain, job))
-  Survey { terrain, notes, request_count }
+  none
 }
 
 // An edge between two tiles belongs to a cell in each, so both are refined.

@@ -32,7 +32,9 @@ FakeArchive is Archive {
 
 // Returns the survey, and the requests that it made.
 fn survey_of(job: Job, take archive: FakeArchive) -> (Survey, List<Tile>) {
-  survey = with Archive = edit archive { run(job) }
+  var progress = Progress(job)
+  with Archive = edit archive { progress.fetch_rest() }
+  survey = progress.finish()
   expect survey.request_count == archive.requests.size
   (survey, archive.requests)
 }
@@ -52,6 +54,13 @@ const coarse: List<Tile> = [0, 80, 160, 240].map(x => tile_at(x, 0, 80))
 test "ground that no level crosses takes only the coarse grid" {
   (survey, requests) = survey_of(strip, FakeArchive { ground: :flat })
   expect requests == coarse and survey.notes == []
+}
+
+test "looking for the next tile to request doesn't pass over it" {
+  var progress = Progress(strip)
+  expect progress.advance() == coarse[0] and progress.advance() == coarse[0]
+  with Archive = FakeArchive { ground: :slope } { progress.fetch_rest() }
+  expect progress.advance() is none and progress.finish().request_count == 6
 }
 
 test "only the tiles on the contour are refined, and the smallest gets a note" {
