@@ -47,6 +47,11 @@ pub HttpArchive is Archive {
 
     claim never uses web.Http except [HttpArchive.try_request]
 
+    // A run's cap leaves out a tile that's `unsent`, so nothing may have been sent for one.
+    claim if result is :unsent {
+      every web.Client.send(_, _, _) returned reply { reply is :not_sent(_) }
+    }
+
     // The request joins the same history as the earlier ones, which Pace keeps within the limit.
     claim @pace.history.follows(
       (old @pace).history,

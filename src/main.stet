@@ -1,6 +1,7 @@
 // contours --archive URL --area WEST SOUTH EAST NORTH --smallest-tile METRES LEVEL_CM...
 //
 // Fetches elevations from a survey archive, and prints contour segments as GeoJSON.
+import big
 import cli
 import client
 import io
@@ -21,6 +22,7 @@ data Options {
   area: Bounds,            // west, south, east and north, in the archive's metres
   smallest_tile: Length,   // never ask for a tile with a shorter side than this
   long_edge: Length = 10,  // refine where an edge longer than this straddles a level
+  max_requests: big.Nat?,  // send at most this many requests for tiles
   levels: WantedLevels,    // the contour levels, in centimetres
 }
 
@@ -29,6 +31,7 @@ Options is cli.Cli {
   area as "--area W S E N"
   smallest_tile as "--smallest-tile METRES"
   long_edge as "--long-edge METRES"
+  max_requests as "--max-requests N"
   levels as "LEVEL_CM"
 }
 
@@ -55,6 +58,9 @@ fn main() -> u8 {
   // However the survey and the printing go, the run waits for its last request before it exits.
   claim after Progress.fetch_rest(_) returned _ { archive.HttpArchive.finish called }
 
+  // A run with no tile to request doesn't wait for a turn.
+  claim before turns.wait_for_turn(_) { last Progress.advance returned some(_) }
+
   // Nothing is sent before the run's turn or after it. The turn lasts until every request has
   // arrived, and it's ended however the run goes.
   claim turns.wait_for_turn.calls.size <= 1
@@ -78,9 +84,11 @@ fn main() -> u8 {
     levels: sorted_levels(options.levels),
     smallest: options.smallest_tile,
     long_edge: options.long_edge,
+    max_requests: options.max_requests?.to_u64(),  // A larger cap could never be reached.
   }
 
   var progress = Progress(job)
+  if progress.advance() is none { return print_map(progress.finish(), job) }
 
   // The pool is quiet because each failure is reported where it's known which tile it was.
   with Http = client.new_pool(quiet: true) {

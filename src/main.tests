@@ -203,6 +203,10 @@ test "a wrong command line is refused before any request" {
     ("--area 0 0 4 4 --smallest-tile 0 100", "--smallest-tile"),
     ("--area 0 0 4 4 --smallest-tile 20", "LEVEL_CM"),
     ("--area 0 0 4 4 --smallest-tile 20 10000001", "LEVEL_CM"),
+    ("--area 0 0 40 20 --smallest-tile 20 --max-requests 1.5 101", "--max-requests"),
+    ("--area 0 0 40 20 --smallest-tile 20 --max-requests -1 101", "--max-requests"),
+    ("--area 0 0 40 20 --smallest-tile 20 --max-requests 1e3 101", "--max-requests"),
+    ("--area 0 0 40 20 --smallest-tile 20 --max-requests= 101", "--max-requests"),
   )
   with_archive(() => {
     run = contours(arguments)

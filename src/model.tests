@@ -30,12 +30,19 @@ data World {
   gaps: Often,
   failures: Often,
   tiles_disagree: Bool,
+  cap: u8? = none,
 }
 
 fn World.job(self) -> Job {
   (east, north) = (@width * @smallest - 7, @height * @smallest + 3)
   area = Area { west: -7, south: 3, east, north }
-  Job { area, levels: sorted_levels([905, 970]), smallest: @smallest, long_edge: @long_edge }
+  Job {
+    area,
+    levels: sorted_levels([905, 970]),
+    smallest: @smallest,
+    long_edge: @long_edge,
+    max_requests: @cap.map(cap => u64(cap)),
+  }
 }
 
 // Returns a number from 0 to 999 that depends on its arguments in no simple way.
@@ -205,14 +212,17 @@ fn Model.replay(edit self, served: [Served]) {
   var wanted = Set.of(@job.area.coarse_tiles(@job.smallest)), handled = Set<Tile>(), next = 0
   while not wanted.is_empty() {
     handled.add_all(wanted)
-    while not wanted.is_empty() and not has_given_up(served[..next]) {
+    while not wanted.is_empty()
+        and not has_given_up(served[..next])
+        and @job.max_requests != u64(next) {
       expect next < served.size and wanted.has(served[next].tile)
       _ = wanted.swap_remove(served[next].tile)
       @receive(served[next])
       next += 1
     }
 
-    for tile in wanted { @drawing.note("not_requested", tile) }
+    reason = if has_given_up(served[..next]) { "not_requested" } else { "over_budget" }
+    for tile in wanted { @drawing.note(reason, tile) }
     wanted.clear()
     for cell in @cells() {
       quarter = cell.quarter else continue
@@ -375,9 +385,11 @@ test "the same holds in large worlds" {
       }
 
       for (reason, _, _) in check(world).notes { reasons.add(reason) }
+      for (reason, _, _) in check(World { ..world, cap: 20 }).notes { reasons.add(reason) }
     }
   }
 
-  expect reasons
-    == Set.of(["smallest_size", "on_level", "no_data", "request_failed", "not_requested"])
+  expect reasons == Set.of([
+    "smallest_size", "on_level", "no_data", "request_failed", "not_requested", "over_budget",
+  ])
 }

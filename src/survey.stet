@@ -14,7 +14,13 @@ pub port Archive {
 const max_failures_in_a_row = 5
 
 // What the user asked for. An edge is long if it's longer than `long_edge` metres.
-pub data Job { area: Area, levels: Levels, smallest: Length, long_edge: Length }
+pub data Job {
+  area: Area,
+  levels: Levels,
+  smallest: Length,
+  long_edge: Length,
+  max_requests: u64? = none,
+}
 
 // `lacks_tile` says that the archive didn't deliver a tile that was needed.
 pub table Reason | lacks_tile: Bool | explanation: Str {
@@ -23,6 +29,7 @@ pub table Reason | lacks_tile: Bool | explanation: Str {
   no_data        | false            | "The archive has no elevation for some points, so contours may have gaps."
   request_failed | true             | "The request for this tile failed, so contours are coarse or missing."
   not_requested  | true             | "The archive kept failing, so this tile wasn't requested."
+  over_budget    | true             | "The run's requests were used up, so this tile wasn't requested."
 }
 
 pub data Note { tile: Tile, reason: Reason }
@@ -37,7 +44,7 @@ pub type Progress {
   next_in_round: Size = 0,
   handled: Set<Tile> = Set(),
   notes: List<Note> = [],
-  request_count: Int = 0,
+  request_count: Size = 0,
   failures_in_a_row: Int = 0,
 }
   claim @terrain.smallest == @job.smallest
@@ -54,8 +61,8 @@ pub fn Progress.new(job: Job) -> Progress {
 // Goes as far as it can without the archive, and returns the tile that has to be requested next.
 pub fn Progress.advance(edit self) -> Tile? {
   while @next_tile() is some(tile) {
-    if @failures_in_a_row < max_failures_in_a_row { return tile }
-    @notes.push(Note { tile, reason: :not_requested })
+    reason = @reason_not_to_request() else return tile
+    @notes.push(Note { tile, reason })
     @handled.add(tile)
   }
 
@@ -69,6 +76,13 @@ pub fn Progress.fetch_rest(edit self) {
 
   // No tile is below the smallest size.
   claim before Archive.fetch(tile) { tile.size >= (old @job).smallest }
+
+  // No more requests are sent than the cap allows, whether they succeed or fail.
+  claim before Archive.fetch(_) {
+    if (old @job).max_requests is some(cap) {
+      Archive.fetch.calls.count(call => call.result is not :unsent) < cap
+    }
+  }
 
   // Each tile that the archive fails to deliver gets a note.
   claim every Archive.fetch(tile) returned reply {
@@ -107,6 +121,12 @@ pub fn Progress.finish(take self) -> Survey {
 
   notes = @notes + notes_on(@terrain, @job)
   Survey { terrain: @terrain, notes, request_count: @request_count }
+}
+
+fn Progress.reason_not_to_request(self) -> Reason? {
+  if @failures_in_a_row == max_failures_in_a_row { return :not_requested }
+  if @job.max_requests is some(cap) and @request_count >= cap { return :over_budget }
+  none
 }
 
 // Returns the first tile that's wanted and hasn't been handled.

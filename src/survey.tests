@@ -14,10 +14,16 @@ fn Ground.elevation(self, x: Int, y: Int) -> Elevation? {
   }
 }
 
-type FakeArchive { ground: Ground, broken: List<Tile> = [], requests: List<Tile> = [] }
+type FakeArchive {
+  ground: Ground,
+  broken: List<Tile> = [],
+  unreachable: List<Tile> = [],
+  requests: List<Tile> = [],
+}
 
 FakeArchive is Archive {
   fn fetch(edit self, tile: Tile) -> Archive.fetch {
+    if @unreachable.has(tile) { return :unsent }
     expect not @requests.has(tile)
     @requests.push(tile)
     if @broken.has(tile) { return :failed }
@@ -115,6 +121,31 @@ test "a tile that arrives starts the count of failures again" {
   all = job.area.coarse_tiles(20)
   broken = all[..4] + all[5..]
   expect survey_of(job, FakeArchive { ground: :flat, broken }).1 == all
+}
+
+test "a failed request counts toward the cap, and a tile that was never sent doesn't" {
+  archive = FakeArchive { ground: :flat, unreachable: [coarse[0]], broken: [coarse[1]] }
+  (survey, requests) = survey_of(Job { ..strip, max_requests: 2 }, archive)
+  expect requests == coarse[1..3]
+  expect survey.notes.map(note => note.reason) == [:request_failed, :request_failed, :over_budget]
+}
+
+test "the reason is not_requested after five failures, even if the fifth used up the cap" {
+  (cap, reason) = each((u64(4), Reason.over_budget), (5, :not_requested), (6, :not_requested))
+  job = Job { ..strip, area: Area { west: 0, south: 0, east: 320, north: 160 }, max_requests: cap }
+  all = job.area.coarse_tiles(20)
+  (survey, requests) = survey_of(job, FakeArchive { ground: :flat, broken: all })
+  expect requests == all[..min(Int(cap), 5)]
+  expect survey.notes[requests.size..] == all[requests.size..].map(tile => Note { tile, reason })
+}
+
+test "a cap only cuts the list of requests short" (seed: u8, cap: Side) {
+  job = Job { ..strip, levels: [3, 125], smallest: 10 }
+  (_, all) = survey_of(job, FakeArchive { ground: :rough(seed) })
+  (survey, requests) =
+    survey_of(Job { ..job, max_requests: u64(cap) }, FakeArchive { ground: :rough(seed) })
+  expect requests == all.first_items(cap)
+  expect survey.notes.any(note => note.reason is :over_budget) == (all.size > cap)
 }
 
 test "a tile with points that weren't surveyed gets a note" {
