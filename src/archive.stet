@@ -27,6 +27,18 @@ spec fn never_reuses_connections(network: web.Network?) -> Bool {
 
 data TileReply is Json { elevations: Readings }
 
+// Addresses with the same scheme, host and port get the same text, however those are spelt.
+pub fn origin(site: web.Site) -> Text {
+  address = site.destination() else panic("an http or https address names a host")
+  host = match Url.host_kind(address.host) {
+    some(:v6(high, low)) => "[{high} {low}]"
+    else => address.host.trim_suffix(".")
+  }
+
+  scheme = if address.tls { "https" } else { "http" }
+  "{scheme}://{host}:{address.port}"
+}
+
 // Asks the archive for its limit.
 pub fn connect(site: web.Site) -> HttpArchive {
   claim web.Http.send.calls.size <= 1

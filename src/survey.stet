@@ -10,6 +10,13 @@ pub port Archive {
   fetch(tile: Tile) within forever -> delivered(Readings) | failed | unsent
 }
 
+// The tiles that this archive has delivered to any run. The store reports its own problems, and a
+// tile that's damaged or couldn't be saved is `missing`.
+pub port Store {
+  load(tile: Tile) within forever -> saved(Readings) | missing
+  save(tile: Tile, readings: Readings) within forever -> done
+}
+
 // After this many, the archive is taken to be down or to have shut us out, and is left alone.
 const max_failures_in_a_row = 5
 

@@ -11,7 +11,7 @@ import io
 import settings
 import sha256
 import web
-import ./archive { longest_lateness }
+import ./archive { longest_lateness, origin }
 import ./pace { sleep }
 
 // `file` is none if there's nowhere to keep track of turns.
@@ -90,15 +90,5 @@ fn try_lock(file: io.File, wait: Duration) -> Bool {
   true
 }
 
-// Addresses with the same scheme, host and port get the same name, however those are spelt. It's a
-// hash because a host's name can be too long for a file's.
-fn file_name(site: web.Site) -> Text {
-  address = site.destination() else panic("an http or https address names a host")
-  host = match Url.host_kind(address.host) {
-    some(:v6(high, low)) => "[{high} {low}]"
-    else => address.host.trim_suffix(".")
-  }
-
-  scheme = if address.tls { "https" } else { "http" }
-  codec.hex(sha256.sha256("{scheme}://{host}:{address.port}"))
-}
+// It's a hash because a host's name can be too long for a file's.
+fn file_name(site: web.Site) -> Text { codec.hex(sha256.sha256(origin(site))) }
