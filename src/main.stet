@@ -11,7 +11,8 @@ import web
 import ./archive
 import ./geojson
 import ./levels { Elevation, sorted_levels }
-import ./survey { Archive, Job, Progress, Survey }
+import ./store
+import ./survey { Archive, Job, Progress, Store, Survey }
 import ./tiles { Area, Length, Metres }
 import ./turns { Turn }
 
@@ -22,6 +23,7 @@ data Options {
   area: Bounds,            // west, south, east and north, in the archive's metres
   smallest_tile: Length,   // never ask for a tile with a shorter side than this
   long_edge: Length = 10,  // refine where an edge longer than this straddles a level
+  store: cli.File?,        // keep tiles in this folder, and don't request those that it has
   max_requests: big.Nat?,  // send at most this many requests for tiles
   levels: WantedLevels,    // the contour levels, in centimetres
 }
@@ -31,6 +33,7 @@ Options is cli.Cli {
   area as "--area W S E N"
   smallest_tile as "--smallest-tile METRES"
   long_edge as "--long-edge METRES"
+  store as "--store FOLDER"
   max_requests as "--max-requests N"
   levels as "LEVEL_CM"
 }
@@ -87,11 +90,20 @@ fn main() -> u8 {
     max_requests: options.max_requests?.to_u64(),  // A larger cap could never be reached.
   }
 
-  var progress = Progress(job)
-  if progress.advance() is none { return print_map(progress.finish(), job) }
+  var folder = store.open(options.store?.path(), site) catch e {
+    return io.report(
+      exit_no_map,
+      "contours: can't keep tiles in {options.store?.text() else ""}: {e}",
+    )
+  }
+
+  has_store = options.store is not none
 
   // The pool is quiet because each failure is reported where it's known which tile it was.
-  with Http = client.new_pool(quiet: true) {
+  with Http = client.new_pool(quiet: true), Store = edit folder {
+    var progress = Progress(job)
+    if progress.advance() is none { return print_map(progress.finish(), job, has_store) }
+
     var turn = turns.wait_for_turn(site)
     var source = archive.connect(site) catch e {
       turn.end()
@@ -108,20 +120,21 @@ fn main() -> u8 {
         source.finish()
         turn.end()
       },
-      () => print_map(finished, job),
+      () => print_map(finished, job, has_store),
     )
 
     exit_code
   }
 }
 
-fn print_map(finished: Survey, job: Job) -> u8 {
+fn print_map(finished: Survey, job: Job, has_store: Bool) -> u8 {
   segment_count = write_map(finished, job) catch e {
     return io.report(exit_no_map, "contours: the output is incomplete: {e}")
   }
 
+  reused: LogLine = if has_store { ", reused: {finished.reused_count}" } else { "" }
   Log.line(
-    "contours: requests: {finished.request_count}, segments: {segment_count}, notes: {finished.notes.size}"
+    "contours: requests: {finished.request_count}{reused}, segments: {segment_count}, notes: {finished.notes.size}"
   )
   if finished.notes.any(note => note.reason.lacks_tile) { exit_tiles_missing } else { 0 }
 }

@@ -2,7 +2,7 @@
 import json
 import server/scenarios {
   CommandResult, FakeResponse, PeerRequest, Peers, peer_address, run_command, set_peer,
-  start_command,
+  start_command, write_file,
 }
 
 with scenarios
@@ -218,5 +218,35 @@ test "the archive's address has to be a URL" {
   with_archive(() => {
     run = run_command("--archive nowhere {strip}")
     expect run.exit_code == 2 and run.stderr.contains("http or https URL")
+  })
+}
+
+const two_tiles = "--archive http://127.0.0.1:1 --area 0 0 40 20 --smallest-tile 20"
+
+test "with an empty store, a cap of 0 prints only notes, and a cap of 1 needs the archive" {
+  with_archive(() => {
+    run = run_command("{two_tiles} --store maps/tiles --max-requests 0 101")
+    expect run.exit_code == 3
+    expect run.stderr == "contours: requests: 0, reused: 0, segments: 0, notes: 2\n"
+    expect run.stdout.lines() == [
+      `{"type":"FeatureCollection","features":[`,
+      `{"type":"Feature","properties":{"reason":"over_budget","note":"The run's requests were used up, so this tile wasn't requested."},"geometry":{"type":"Polygon","coordinates":[[[0.00,0.00],[20.00,0.00],[20.00,20.00],[0.00,20.00],[0.00,0.00]]]}},`,
+      `{"type":"Feature","properties":{"reason":"over_budget","note":"The run's requests were used up, so this tile wasn't requested."},"geometry":{"type":"Polygon","coordinates":[[[20.00,0.00],[40.00,0.00],[40.00,20.00],[20.00,20.00],[20.00,0.00]]]}}`,
+      `]}`,
+    ]
+
+    next = run_command("{two_tiles} --store maps/tiles --max-requests 1 101")
+    expect next.exit_code == 1 and next.stdout == "" and next.stderr.contains("archive's limit")
+  })
+}
+
+test "a store that isn't a folder, or can't be made, is named before the archive is contacted" {
+  folder = each("sheet.txt", "sheet.txt/maps/tiles")
+  cap = each(0, 1)
+  with_archive(() => {
+    write_file("sheet.txt", "not a folder\n")
+    run = run_command("{two_tiles} --store {folder} --max-requests {cap} 101")
+    expect run.exit_code == 1 and run.stdout == ""
+    expect run.stderr.starts_with("contours: can't keep tiles in ") and run.stderr.contains(folder)
   })
 }

@@ -4,7 +4,7 @@
 import json
 import ./geojson
 import ./levels { Elevation, sorted_levels }
-import ./survey { Archive, Job, Progress }
+import ./survey { Archive, Job, Progress, Store }
 import ./terrain { Readings }
 import ./tiles { Area, Place, Tile }
 import ./triangles { Point, Triangle, triangulate }
@@ -31,6 +31,7 @@ data World {
   failures: Often,
   tiles_disagree: Bool,
   cap: u8? = none,
+  saved: Often = :not_at_all,
 }
 
 fn World.job(self) -> Job {
@@ -61,12 +62,23 @@ fn World.reading(self, place: Place, tile: Tile) -> Elevation? {
   1000 - 2 * (east * east + north * north).isqrt() + @noise(place.y, place.x, source) % 3
 }
 
+fn World.readings(self, tile: Tile) -> Readings {
+  List.filled_by(121, i => @reading(place_in(tile, i % 11, i / 11), tile))
+}
+
+// The store may have any tile, whether or not the job needs it or the archive would deliver it.
+fn World.is_saved(self, tile: Tile) -> Bool {
+  @noise(tile.size, tile.x, tile.y) < @saved.per_thousand
+}
+
 fn place_in(tile: Tile, column: Int, row: Int) -> Place {
   Place { x: tile.x * 100 + column * tile.size * 10, y: tile.y * 100 + row * tile.size * 10 }
 }
 
-data Served { tile: Tile, readings: Readings? }
-type WorldArchive { world: World, served: List<Served> = [] }
+data Served { tile: Tile, readings: Readings?, is_from_store: Bool = false }
+
+// This is the store too, so that `served` has the tiles from both in order.
+type WorldArchive { world: World, served: List<Served> = [], newly_saved: List<Served> = [] }
 
 WorldArchive is Archive {
   fn fetch(edit self, tile: Tile) -> Archive.fetch {
@@ -75,9 +87,23 @@ WorldArchive is Archive {
       return :failed
     }
 
-    readings = List.filled_by(121, i => @world.reading(place_in(tile, i % 11, i / 11), tile))
+    readings = @world.readings(tile)
     @served.push(Served { tile, readings })
     :delivered(readings)
+  }
+}
+
+WorldArchive is Store {
+  fn load(edit self, tile: Tile) -> Store.load {
+    if not @world.is_saved(tile) { return :missing }
+    readings = @world.readings(tile)
+    @served.push(Served { tile, readings, is_from_store: true })
+    :saved(readings)
+  }
+
+  fn save(edit self, tile: Tile, readings: Readings) -> Store.save {
+    @newly_saved.push(Served { tile, readings })
+    :done
   }
 }
 
@@ -208,14 +234,14 @@ fn Model.has_long_edge_on_level(self, cell: ModelCell) -> Bool {
 }
 
 // Checks that each round asked for exactly the tiles that the mesh then called for, in any order.
-fn Model.replay(edit self, served: [Served]) {
+fn Model.replay(edit self, world: World, served: [Served]) {
   var wanted = Set.of(@job.area.coarse_tiles(@job.smallest)), handled = Set<Tile>(), next = 0
   while not wanted.is_empty() {
     handled.add_all(wanted)
-    while not wanted.is_empty()
-        and not has_given_up(served[..next])
-        and @job.max_requests != u64(next) {
+    while wanted.any(tile => world.is_saved(tile) or @may_request(served[..next])) {
       expect next < served.size and wanted.has(served[next].tile)
+      expect served[next].is_from_store == world.is_saved(served[next].tile)
+      expect served[next].is_from_store or @may_request(served[..next])
       _ = wanted.swap_remove(served[next].tile)
       @receive(served[next])
       next += 1
@@ -234,7 +260,12 @@ fn Model.replay(edit self, served: [Served]) {
 }
 
 fn has_given_up(served: [Served]) -> Bool {
-  served.last_items(5).count(each => each.readings is none) == 5
+  served.split_where(each => each.readings is not none).any(failures => failures.size >= 5)
+}
+
+fn Model.may_request(self, served: [Served]) -> Bool {
+  not has_given_up(served)
+    and @job.max_requests != u64(served.count(each => not each.is_from_store))
 }
 
 fn Model.receive(edit self, served: Served) {
@@ -329,15 +360,27 @@ fn Model.expect_notes_on_coarse_segments(self, printed: Drawing) {
   }
 }
 
-fn check(world: World) -> Drawing {
+// Returns the GeoJSON, and the tiles that it was drawn from.
+fn map_of(world: World) -> (Text, List<Served>) {
   job = world.job()
-  var archive = WorldArchive { world }, model = Model { job }, text = ""
-  var progress = Progress(job)
-  with Archive = edit archive { progress.fetch_rest() }
-  _ = geojson.write(progress.finish(), job.levels, bytes => text.add(bytes.utf8_lossy()))
+  var archive = WorldArchive { world }, progress = Progress(job), text = ""
+  with Archive, Store = edit archive { progress.fetch_rest() }
+  finished = progress.finish()
+  _ = geojson.write(finished, job.levels, bytes => text.add(bytes.utf8_lossy()))
+
+  requested = archive.served.filter(each => not each.is_from_store)
+  expect archive.newly_saved == requested.filter(each => each.readings is not none)
+  expect finished.request_count == requested.size
+  expect finished.reused_count == archive.served.size - requested.size
+  (text, archive.served)
+}
+
+fn check(world: World) -> Drawing {
+  (text, served) = map_of(world)
   printed = read_drawing(text)
 
-  model.replay(archive.served)
+  var model = Model { job: world.job() }
+  model.replay(world, served)
   model.draw()
   model.expect_notes_on_coarse_segments(printed)
   expect Set.of(printed.notes) == Set.of(model.drawing.notes)
@@ -359,6 +402,14 @@ fn check(world: World) -> Drawing {
 test "the requests, segments and notes are the model's, and contours join up" (world: World) {
   set_time_limit(120s)
   _ = check(world)
+}
+
+test "whichever tiles are saved, a run that gets all that it needs prints the same map" (
+  drawn: World,
+) {
+  set_time_limit(120s)
+  world = World { ..drawn, failures: :not_at_all, cap: none }
+  expect map_of(world).0 == map_of(World { ..world, saved: :not_at_all }).0
 }
 
 // Drawn worlds lean toward small ones, so these make sure of deep refinement and every kind of
@@ -385,7 +436,8 @@ test "the same holds in large worlds" {
       }
 
       for (reason, _, _) in check(world).notes { reasons.add(reason) }
-      for (reason, _, _) in check(World { ..world, cap: 20 }).notes { reasons.add(reason) }
+      capped = World { ..world, cap: 20, saved: if smallest == 5 { :mostly } else { :sometimes } }
+      for (reason, _, _) in check(capped).notes { reasons.add(reason) }
     }
   }
 

@@ -41,7 +41,7 @@ pub table Reason | lacks_tile: Bool | explanation: Str {
 
 pub data Note { tile: Tile, reason: Reason }
 
-pub data Survey { terrain: Terrain, notes: List<Note>, request_count: Int }
+pub data Survey { terrain: Terrain, notes: List<Note>, request_count: Int, reused_count: Int }
 
 // A survey that's under way. It starts with the coarse grid, and refines that a round at a time.
 pub type Progress {
@@ -52,6 +52,7 @@ pub type Progress {
   handled: Set<Tile> = Set(),
   notes: List<Note> = [],
   request_count: Size = 0,
+  reused_count: Size = 0,
   failures_in_a_row: Int = 0,
 }
   claim @terrain.smallest == @job.smallest
@@ -66,10 +67,19 @@ pub fn Progress.new(job: Job) -> Progress {
 }
 
 // Goes as far as it can without the archive, and returns the tile that has to be requested next.
+//
+// Saved tiles are taken in the order that they'd be requested in, since that order shapes the map.
 pub fn Progress.advance(edit self) -> Tile? {
   while @next_tile() is some(tile) {
-    reason = @reason_not_to_request() else return tile
-    @notes.push(Note { tile, reason })
+    if Store.load(tile) is :saved(readings) {
+      @terrain.add(tile, readings)
+      @reused_count += 1
+      if not @has_given_up() { @failures_in_a_row = 0 }
+    } else {
+      reason = @reason_not_to_request() else return tile
+      @notes.push(Note { tile, reason })
+    }
+
     @handled.add(tile)
   }
 
@@ -84,6 +94,21 @@ pub fn Progress.fetch_rest(edit self) {
   // No tile is below the smallest size.
   claim before Archive.fetch(tile) { tile.size >= (old @job).smallest }
 
+  // A tile is only requested if the latest look in the store didn't find it.
+  claim before Archive.fetch(tile) {
+    last Store.load(tile) returned found and found is not :saved(_)
+  }
+
+  // Each tile that's delivered goes to the store before the next request, and nothing else does.
+  claim before Archive.fetch(_) {
+    after Archive.fetch(tile) returned :delivered(_) { Store.save(tile) returned _ }
+  }
+
+  claim after Archive.fetch(tile) returned :delivered(_) { Store.save(tile) returned _ }
+  claim before Store.save(tile, readings) {
+    last Archive.fetch(tile) returned :delivered(served) and served == readings
+  }
+
   // No more requests are sent than the cap allows, whether they succeed or fail.
   claim before Archive.fetch(_) {
     if (old @job).max_requests is some(cap) {
@@ -96,9 +121,10 @@ pub fn Progress.fetch_rest(edit self) {
     reply is :delivered(_) or @notes.has(Note { tile, reason: :request_failed })
   }
 
-  // The mesh only gets what the archive delivered, as the tile that it was delivered for.
+  // The mesh only gets what the archive delivered or the store held, as the tile that it came for.
   claim before Terrain.add(_, tile, readings) {
-    last Archive.fetch(tile) returned :delivered(served) and served == readings
+    (last Archive.fetch(tile) returned :delivered(served) and served == readings)
+      or (last Store.load(tile) returned :saved(kept) and kept == readings)
   }
 
   // Each tile that's delivered is added.
@@ -113,6 +139,7 @@ pub fn Progress.fetch_rest(edit self) {
     fetched = Archive.fetch(tile)
     if fetched is not :unsent { @request_count += 1 }
     if fetched is :delivered(readings) {
+      _ = Store.save(tile, readings)
       @terrain.add(tile, readings)
       @failures_in_a_row = 0
     } else {
@@ -127,11 +154,13 @@ pub fn Progress.finish(take self) -> Survey {
   claim every note in (old self).notes { result.notes.has(note) }
 
   notes = @notes + notes_on(@terrain, @job)
-  Survey { terrain: @terrain, notes, request_count: @request_count }
+  Survey { terrain: @terrain, notes, request_count: @request_count, reused_count: @reused_count }
 }
 
+fn Progress.has_given_up(self) -> Bool { @failures_in_a_row == max_failures_in_a_row }
+
 fn Progress.reason_not_to_request(self) -> Reason? {
-  if @failures_in_a_row == max_failures_in_a_row { return :not_requested }
+  if @has_given_up() { return :not_requested }
   if @job.max_requests is some(cap) and @request_count >= cap { return :over_budget }
   none
 }

@@ -36,10 +36,23 @@ FakeArchive is Archive {
   }
 }
 
+// It has flat ground in these tiles, and keeps no others.
+type FakeStore { tiles: List<Tile> }
+
+FakeStore is Store {
+  fn load(self, tile: Tile) -> Store.load {
+    if @tiles.has(tile) { :saved(List.filled_by(121, _ => 0)) } else { :missing }
+  }
+
+  fn save(self, _tile: Tile, _readings: Readings) -> Store.save { :done }
+}
+
+with Store = FakeStore { tiles: [] }
+
 // Returns the survey, and the requests that it made.
-fn survey_of(job: Job, take archive: FakeArchive) -> (Survey, List<Tile>) {
+fn survey_of(job: Job, take archive: FakeArchive, saved: [Tile] = []) -> (Survey, List<Tile>) {
   var progress = Progress(job)
-  with Archive = edit archive { progress.fetch_rest() }
+  with Archive = edit archive, Store = FakeStore { tiles: copy saved } { progress.fetch_rest() }
   survey = progress.finish()
   expect survey.request_count == archive.requests.size
   (survey, archive.requests)
@@ -121,6 +134,21 @@ test "a tile that arrives starts the count of failures again" {
   all = job.area.coarse_tiles(20)
   broken = all[..4] + all[5..]
   expect survey_of(job, FakeArchive { ground: :flat, broken }).1 == all
+}
+
+test "a saved tile starts the count of failures again" {
+  job = Job { ..strip, area: Area { west: 0, south: 0, east: 320, north: 160 } }
+  all = job.area.coarse_tiles(20)
+  (_, requests) = survey_of(job, FakeArchive { ground: :flat, broken: all }, saved: [all[4]])
+  expect requests == all[..4] + all[5..]
+}
+
+test "after five failures in a row, a saved tile is used, and doesn't restart the requests" {
+  job = Job { ..strip, area: Area { west: 0, south: 0, east: 320, north: 160 } }
+  all = job.area.coarse_tiles(20)
+  (survey, requests) = survey_of(job, FakeArchive { ground: :flat, broken: all }, saved: [all[5]])
+  expect requests == all[..5] and survey.reused_count == 1
+  expect survey.notes[5..] == all[6..].map(tile => Note { tile, reason: :not_requested })
 }
 
 test "a failed request counts toward the cap, and a tile that was never sent doesn't" {
