@@ -12,7 +12,7 @@ import ./tiles { Tile }
 
 with scenarios
 
-const slope_job = "--area 0 0 320 320 --smallest-tile 20 --long-edge 3 101"
+pub const slope_job = "--area 0 0 320 320 --smallest-tile 20 --long-edge 3 101"
 
 type Ground = slope | flat | shore
 
@@ -25,19 +25,23 @@ fn Ground.elevation(self, x: Int) -> Int {
   }
 }
 
-data Arrival { archive: Text, tile: Tile, at: MonotonicTime }
+pub data Arrival { archive: Text, tile: Tile, at: MonotonicTime }
 
 // Each archive states the same limit, and counts its own requests. None of them enforces it.
-shared type Archives {
+pub shared type Archives {
   ground: Ground = :slope,
   requests: Int = 10,
   window: Duration = 500ms,
-  arrivals: List<Arrival> = [],  // This includes those that are still on their way.
+  pub arrivals: List<Arrival> = [],  // This includes those that are still on their way.
   next_delay: Duration = 0s,
+  refused: Tile? = none,
 }
 
+// The archives answer 404 for this tile.
+pub fn Archives.refuse(edit self, tile: Tile?) { @refused = tile }
+
 // The next tile request takes this long to reach its archive.
-fn Archives.delay_next(edit self, delay: Duration) { @next_delay = delay }
+pub fn Archives.delay_next(edit self, delay: Duration) { @next_delay = delay }
 
 fn Archives.used(self, archive: Str, now: MonotonicTime) -> Int {
   @arrivals.count(arrival => arrival.archive == archive and 0s <= now - arrival.at <= @window)
@@ -47,11 +51,11 @@ fn Archives.busiest_window(self) -> Int {
   @arrivals.map(arrival => @used(arrival.archive, arrival.at)).max() else 0
 }
 
-fn Archives.tiles_at(self, archive: Str) -> List<Tile> {
+pub fn Archives.tiles_at(self, archive: Str) -> List<Tile> {
   @arrivals.filter(arrival => arrival.archive == archive).map(arrival => arrival.tile)
 }
 
-Archives is Peers {
+pub Archives is Peers {
   fn respond(edit self, request: PeerRequest) -> FakeResponse {
     now = Clock.monotonic()
     if request.route.last() == "limit" {
@@ -63,6 +67,7 @@ Archives is Peers {
     tile = Tile { x: number(request, "x"), y: number(request, "y"), size: number(request, "size") }
     delay = replace(edit @next_delay, 0s)
     @arrivals.push(Arrival { archive: request.peer, tile, at: now + delay })
+    if @refused == tile { return FakeResponse { status: 404 } }
 
     elevations = List.filled_by(121, i => @ground.elevation(tile.x + i % 11 * tile.size / 10))
     FakeResponse {
@@ -72,27 +77,29 @@ Archives is Peers {
   }
 }
 
-with Peers = Archives {}
+pub fn Archives.new() -> Archives { Archives {} }
+
+with Peers = Archives()
 
 fn number(request: PeerRequest, name: Str) -> Int {
   request.query.get(name)?.to_int() else panic("a tile's address has whole numbers")
 }
 
-fn with_archives(scene: fn()) {
+pub fn with_archives(scene: fn()) {
   scenarios.run(main.main, autostart: false, settings: ["HOME=/home/ann"], scene)
 }
 
 // `path` follows the archive's port in its address.
-fn start_run(job: Str, archive: Str = "archive", path: Str = "") -> HostProcess {
+pub fn start_run(job: Str, archive: Str = "archive", path: Str = "") -> HostProcess {
   start_command("--archive {peer_address(archive)}{path} {job}")
 }
 
-fn result_of(run: HostProcess) -> CommandResult {
+pub fn result_of(run: HostProcess) -> CommandResult {
   exit_code = run.wait_for_exit(10m) else panic("the run never ended")
   CommandResult { exit_code, stdout: run.stdout(), stderr: run.stderr() }
 }
 
-fn expect_whole_map(run: CommandResult) {
+pub fn expect_whole_map(run: CommandResult) {
   expect run.exit_code == 0
   expect run.stdout.count("LineString") == 320 and run.stdout.count("Polygon") == 0
 }
@@ -132,7 +139,7 @@ data Start { after_tenths: Digit, spelling: Spelling, is_elsewhere: Bool }
 type Digit = Int where 0 <= it <= 9
 type Starts = List<Start> where it.size <= 4
 
-fn Archives.set_limit(edit self, requests: Int, window: Duration) {
+pub fn Archives.set_limit(edit self, requests: Int, window: Duration) {
   (@requests, @window) = (requests, window)
 }
 

@@ -1,0 +1,107 @@
+// Whole runs that share a store, against the fake archives of runs.tests.
+import server/scenarios {
+  CommandResult, HostProcess, Peers, becomes_true, checkpoint, consistently, main_host, read_file,
+  wait, write_file,
+}
+import ./runs { Archives, expect_whole_map, result_of, slope_job, start_run, with_archives }
+import ./tiles { Tile }
+
+with scenarios, Peers = Archives()
+
+fn start_stored(more: Str = "", job: Str = slope_job, path: Str = "") -> HostProcess {
+  start_run("--store maps/tiles {job} {more}", path: path)
+}
+
+fn summary(requests: Int, reused: Int, segments: Int = 320, notes: Int = 0) -> Text {
+  "contours: requests: {requests}, reused: {reused}, segments: {segments}, notes: {notes}\n"
+}
+
+// The slope job's map, as it's drawn with no store.
+fn slope_map() -> Text {
+  run = result_of(start_run(slope_job, archive: "other"))
+  expect_whole_map(run)
+  run.stdout
+}
+
+fn saved_files() -> List<Text> {
+  main_host().edit_disk(disk => disk.files.keys().filter(path => path.contains("maps/tiles/")))
+}
+
+test "a job that's run again doesn't contact the archive, and other levels reuse its tiles" {
+  with_archives(() => {
+    stdout = slope_map()
+    expect saved_files() == []
+    expect result_of(start_stored()) == CommandResult { stdout, stderr: summary(40, 0) }
+
+    since = checkpoint()
+    expect result_of(start_stored()) == CommandResult { stdout, stderr: summary(0, 40) }
+    on_points = result_of(start_stored(job: slope_job.replace("101", "104")))
+    expect on_points.stderr == summary(0, 16, 40, 4) and on_points.stdout.count("on_level") == 4
+    expect since.outgoing_calls("GET") == []
+
+    both = result_of(start_stored("201"))
+    expect both.stderr == summary(24, 40, 640)
+    expect both.stdout == result_of(start_run("{slope_job} 201")).stdout
+  })
+}
+
+test "repeating a capped command finishes the job, and requests each tile once" {
+  with_archives(() => {
+    first = result_of(start_stored("--max-requests 15"))
+    expect first.exit_code == 3 and first.stderr == summary(15, 0, 80, 9)
+    notes = first.stdout.lines().filter(line => line.contains("over_budget"))
+    expect notes.size == 9 and notes[0].contains("[[[240.00,240.00],[320.00,240.00],")
+    for y in 0..320 by 40 {
+      expect notes.any(note => note.contains("[[[80.00,{y}.00],[120.00,{y}.00],"))
+    }
+
+    second = result_of(start_stored("--max-requests 15"))
+    expect second.exit_code == 3 and second.stdout.count("over_budget") == 10
+    expect second.stderr.starts_with("contours: requests: 15, reused: 15, ")
+
+    third = result_of(start_stored("--max-requests 15"))
+    expect Peers.arrivals.size == 40 and Set.of(Peers.tiles_at("archive")).size == 40
+    expect third == CommandResult { stdout: slope_map(), stderr: summary(10, 30) }
+  })
+}
+
+test "a later run requests just what a failed tile left out, or a tile that's been altered" {
+  with_archives(() => {
+    stdout = slope_map()
+    Peers.refuse(Tile { x: 80, y: 80, size: 80 })
+    holed = result_of(start_stored())
+    expect holed.exit_code == 3 and holed.stderr.contains("requests: 34, reused: 0,")
+
+    Peers.refuse(none)
+    expect result_of(start_stored()) == CommandResult { stdout, stderr: summary(7, 33) }
+
+    [path] = saved_files().filter(file => file.ends_with("_80_40_40")) else panic("it's saved")
+    write_file(path, (read_file(path) else panic("it's saved")).replace("[80,", "[81,"))
+    warning = "contours: the saved 40 m tile at 80, 40 is damaged, so it counts as not saved\n"
+    expect result_of(start_stored()) == CommandResult { stdout, stderr: warning + summary(1, 39) }
+    expect Peers.tiles_at("archive").last() == Tile { x: 80, y: 40, size: 40 }
+    expect result_of(start_stored()) == CommandResult { stdout, stderr: summary(0, 40) }
+  })
+}
+
+test "a killed run loses one tile, and only a run with a tile to request waits for it" {
+  with_archives(() => {
+    Peers.set_limit(19, 2s)
+    killed = start_stored()
+    wait(1s)
+    Peers.delay_next(20s)
+    expect becomes_true(2s, () => Peers.arrivals.size == 20)
+    killed.signal(:kill)
+
+    offline = start_stored("--max-requests 0")
+    expect offline.wait_for_exit(1s) == 3
+    expect offline.stderr().starts_with("contours: requests: 0, reused: 19, ")
+
+    since = checkpoint()
+    next = start_stored()
+    expect consistently(29s, () => since.outgoing_calls("GET") == [])
+    run = result_of(next)
+    expect run.stdout == slope_map() and run.stderr.contains("an earlier run was stopped")
+    expect run.exit_code == 0 and run.stderr.ends_with(summary(21, 19))
+  })
+}
