@@ -61,20 +61,26 @@ fn main() -> u8 {
   // However the survey and the printing go, the run waits for its last request before it exits.
   claim after Progress.fetch_rest(_) returned _ { archive.HttpArchive.finish called }
 
-  // A run with no tile to request doesn't wait for a turn.
+  // A run with no tile to request doesn't wait for a turn or a stopped run, or ask for the limit.
   claim before turns.wait_for_turn(_) { last Progress.advance returned some(_) }
+  claim before Turn.begin_requests(_) { last Progress.advance returned some(_) }
+  claim before archive.connect(_) { last Progress.advance returned some(_) }
 
   // Nothing is sent before the run's turn or after it. The turn lasts until every request has
   // arrived, and it's ended however the run goes.
   claim turns.wait_for_turn.calls.size <= 1
   claim before archive.connect(address) { turns.wait_for_turn(address) returned _ }
-  claim before archive.connect(_) { Turn.end never called }
+  claim before Turn.begin_requests(_) { turns.wait_for_turn returned _ }
+  claim before archive.connect(_) { Turn.begin_requests returned _ and Turn.end never called }
   claim before Progress.fetch_rest(_) { Turn.end never called }
   claim before Turn.end(_) {
     Progress.fetch_rest never called or archive.HttpArchive.finish returned _
   }
 
   claim after turns.wait_for_turn(_) returned _ { Turn.end called }
+
+  // A stopped run's mark is only read under the lock, since it's also there during another's turn.
+  claim before turns.wait_out_stopped_run(_) { io.File.lock returned _ }
 
   options = cli.read<Options>("contours") catch e { return cli.report(e) }
   url = settings.parse_url(options.archive.setting())
@@ -105,6 +111,14 @@ fn main() -> u8 {
     if progress.advance() is none { return print_map(progress.finish(), job, has_store) }
 
     var turn = turns.wait_for_turn(site)
+
+    // Another run may have saved the tiles while this one waited.
+    if progress.advance() is none {
+      turn.end()
+      return print_map(progress.finish(), job, has_store)
+    }
+
+    turn.begin_requests()
     var source = archive.connect(site) catch e {
       turn.end()
       return io.report(exit_no_map, "contours: can't get the archive's limit: {e}")

@@ -47,7 +47,7 @@ fn Archives.used(self, archive: Str, now: MonotonicTime) -> Int {
   @arrivals.count(arrival => arrival.archive == archive and 0s <= now - arrival.at <= @window)
 }
 
-fn Archives.busiest_window(self) -> Int {
+pub fn Archives.busiest_window(self) -> Int {
   @arrivals.map(arrival => @used(arrival.archive, arrival.at)).max() else 0
 }
 
@@ -69,7 +69,12 @@ pub Archives is Peers {
     @arrivals.push(Arrival { archive: request.peer, tile, at: now + delay })
     if @refused == tile { return FakeResponse { status: 404 } }
 
-    elevations = List.filled_by(121, i => @ground.elevation(tile.x + i % 11 * tile.size / 10))
+    // Under /north, the ground is turned so that it rises to the north.
+    elevations = List.filled_by(121, i => {
+      (x, y) = (tile.x + i % 11 * tile.size / 10, tile.y + i / 11 * tile.size / 10)
+      @ground.elevation(if request.route.has("north") { y } else { x })
+    })
+
     FakeResponse {
       body: json.object().put("elevations", elevations).finish(),
       delay_ms: delay.ms(),

@@ -1,7 +1,7 @@
 // Whole runs that share a store, against the fake archives of runs.tests.
 import server/scenarios {
-  CommandResult, HostProcess, Peers, becomes_true, checkpoint, consistently, main_host, read_file,
-  wait, write_file,
+  CommandResult, HostProcess, Peers, becomes_true, checkpoint, consistently,
+  count_writes_containing, main_host, read_file, wait, write_file,
 }
 import ./runs { Archives, expect_whole_map, result_of, slope_job, start_run, with_archives }
 import ./tiles { Tile }
@@ -103,5 +103,56 @@ test "a killed run loses one tile, and only a run with a tile to request waits f
     run = result_of(next)
     expect run.stdout == slope_map() and run.stderr.contains("an earlier run was stopped")
     expect run.exit_code == 0 and run.stderr.ends_with(summary(21, 19))
+  })
+}
+
+test "runs at once share their tiles, and an archive at another path has its own" {
+  with_archives(() => {
+    stdout = slope_map()
+    since = checkpoint()
+    runs = ["", "/"].map(path => start_stored(path: path)).map(run => result_of(run))
+    for run in runs { expect run.exit_code == 0 and run.stdout == stdout }
+    expect Peers.tiles_at("archive").size == 40 and Peers.busiest_window() == 10
+
+    // The one that waited found nothing left to request.
+    expect since.outgoing_calls("GET /limit").size == 1
+
+    north = result_of(start_stored(path: "/north?key=s3cret"))
+    expect north.stderr == summary(40, 0) and north.stdout.contains("[0.00,101.00]")
+    expect count_writes_containing("s3cret") == 0 and saved_files().size == 80
+    expect not saved_files().any(path => path.contains("s3cret") or path.contains("north"))
+    expect result_of(start_stored()) == CommandResult { stdout, stderr: summary(0, 40) }
+  })
+}
+
+test "a run whose tiles are all saved doesn't wait for another's turn" {
+  with_archives(() => {
+    expect_whole_map(result_of(start_stored()))
+    Peers.set_limit(10, 50s)
+    longer = start_stored("201")
+    wait(1s)
+    run = start_stored()
+    expect run.wait_for_exit(1s) == 0 and run.stderr() == summary(0, 40)
+    expect longer.exit_code() is none and result_of(longer).exit_code == 0
+  })
+}
+
+test "a run whose tiles were saved by one that's then stopped leaves the wait to the next" {
+  with_archives(() => {
+    Peers.set_limit(19, 5s)
+    Peers.delay_next(500ms)
+    killed = start_stored()
+    expect becomes_true(1s, () => Peers.arrivals.size > 0)
+    coarse = start_stored(job: slope_job.replace("101", "104"))
+    wait(2s)
+    expect coarse.exit_code() is none and coarse.stderr().contains("waiting for another run")
+
+    since = checkpoint()
+    killed.signal(:kill)
+    expect coarse.wait_for_exit(1s) == 0 and coarse.stderr().ends_with(summary(0, 16, 40, 4))
+
+    next = start_stored()
+    expect consistently(29s, () => since.outgoing_calls("GET") == [])
+    expect result_of(next).stderr.ends_with(summary(21, 19))
   })
 }

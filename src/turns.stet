@@ -4,8 +4,9 @@
 // Each archive has a file, which is locked for the length of a turn. The system drops the lock when
 // a run ends in any way, so a run that's gone can't keep the others out.
 //
-// The file holds one byte during a turn, and is emptied at its end. So a run that finds the byte
-// knows that an earlier one was stopped, without that one having to do anything as it went.
+// The file gets one byte before a turn's first request, and is emptied at that turn's end. So a run
+// that finds the byte knows that an earlier one was stopped, without that one having to do anything
+// as it went. A turn with no requests leaves the file as it is.
 import codec
 import io
 import settings
@@ -15,38 +16,50 @@ import ./archive { longest_lateness, origin }
 import ./pace { sleep }
 
 // `file` is none if there's nowhere to keep track of turns.
-pub type Turn { file: io.File? }
+pub type Turn { file: io.File?, has_requests: Bool = false }
 
 pub fn wait_for_turn(site: web.Site) -> Turn {
-  file = begin_turn(site) catch e {
-    Log.line("contours: can't keep track of turns, so runs together may exceed the limit: {e}")
+  claim if result.file is not none { io.File.lock returned _ }
+
+  file = lock_file_for(site) catch e {
+    warn_of_no_turns("{e}")
     return Turn { file: none }
   }
 
   Turn { file }
 }
 
+// Call this before contacting the archive.
+pub fn Turn.begin_requests(edit self) {
+  // The turn is only kept if the mark has been dealt with.
+  claim if @file is not none { wait_out_stopped_run returned _ }
+
+  file = @file.take() else return
+  wait_out_stopped_run(file) catch e { return warn_of_no_turns("{e}") }
+  (@file, @has_requests) = (file, true)
+}
+
 // Call this once none of the run's requests can still be on its way.
 pub fn Turn.end(edit self) {
   file = @file.take() else return
+  if not @has_requests { return }
   set_mark(file, false) catch e {
     Log.line("contours: can't keep track of turns, so the next run may wait needlessly: {e}")
   }
 }
 
-fn begin_turn(site: web.Site) -> io.File {
-  // The mark is only read under the lock, since it's also there during another run's turn.
-  claim before io.File.size(_) { io.File.lock returned _ }
+fn warn_of_no_turns(reason: LogLine) {
+  Log.line("contours: can't keep track of turns, so runs together may exceed the limit: {reason}")
+}
 
-  // A turn never begins until a stopped run's last request has had 30 s to arrive.
+fn wait_out_stopped_run(file: io.File) {
+  // Requests never begin until a stopped run's last request has had 30 s to arrive.
   claim if succeeds {
     io.File.size returned 0 or any sleep(time) returned _ { time >= 30s }
   }
 
-  // Nor does it begin until it would be noticed that this run was stopped.
+  // Nor do they begin until it would be noticed that this run was stopped.
   claim if succeeds { last set_mark(_, is_in_use) returned _ and is_in_use }
-
-  file = lock_file_for(site)
 
   // The time counts from now, and not from the stop, because the date may have been changed since.
   if file.size() > 0 {
@@ -57,7 +70,6 @@ fn begin_turn(site: web.Site) -> io.File {
   }
 
   set_mark(file, true)
-  file
 }
 
 // This syncs because a machine can restart sooner than a late request arrives.
