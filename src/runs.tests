@@ -128,7 +128,7 @@ test "three runs at once take turns, and a run on another archive doesn't wait f
 }
 
 // Four coarse tiles in a row, and two more where the contour crosses them.
-const short_job = "--area 0 0 320 4 --smallest-tile 20 --long-edge 3 101"
+pub const short_job = "--area 0 0 320 4 --smallest-tile 20 --long-edge 3 101"
 
 table Spelling | path: Str {
   plain        | ""
@@ -141,7 +141,7 @@ type Few = Int where 1 <= it <= 4
 
 // A run, and how long after the one before it starts.
 data Start { after_tenths: Digit, spelling: Spelling, is_elsewhere: Bool }
-type Digit = Int where 0 <= it <= 9
+pub type Digit = Int where 0 <= it <= 9
 type Starts = List<Start> where it.size <= 4
 
 pub fn Archives.set_limit(edit self, requests: Int, window: Duration) {
@@ -257,7 +257,7 @@ test "a run that follows a stopped one allows for the request that was on its wa
   })
 }
 
-type Ending = interrupted | killed | power_cut | left_running
+pub type Ending = interrupted | killed | power_cut | left_running
 type Seconds = Int where 0 <= it <= 29
 
 // A run, which may be stopped while it waits for its turn, for the limit to clear or for a reply.

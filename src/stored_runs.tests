@@ -1,9 +1,13 @@
 // Whole runs that share a store, against the fake archives of runs.tests.
+import file_details
 import server/scenarios {
   CommandResult, HostProcess, Peers, becomes_true, checkpoint, consistently,
-  count_writes_containing, main_host, read_file, wait, write_file,
+  count_writes_containing, main_host, power_loss, read_file, wait, write_file,
 }
-import ./runs { Archives, expect_whole_map, result_of, slope_job, start_run, with_archives }
+import ./runs {
+  Archives, Digit, Ending, expect_whole_map, result_of, short_job, slope_job, start_run,
+  with_archives,
+}
 import ./tiles { Tile }
 
 with scenarios, Peers = Archives()
@@ -154,5 +158,79 @@ test "a run whose tiles were saved by one that's then stopped leaves the wait to
     next = start_stored()
     expect consistently(29s, () => since.outgoing_calls("GET") == [])
     expect result_of(next).stderr.ends_with(summary(21, 19))
+  })
+}
+
+// A run, which may be capped, and is stopped or left to overlap the next.
+data Attempt { cap: Digit?, lasts_ms: u8, ending: Ending }
+type Attempts = List<Attempt> where it.size <= 4
+
+test "however runs are capped, overlap or stop, only a stop can cost a tile, and the map is the same" (
+  attempts: Attempts,
+) {
+  with_archives(() => {
+    runs = attempts.map(attempt => {
+      run = start_stored(
+        if attempt.cap is some(cap) { "--max-requests {cap}" } else { "" },
+        short_job,
+      )
+      wait(1ms * Int(attempt.lasts_ms))
+      match attempt.ending {
+        :interrupted => run.signal(:int)
+        :killed => run.signal(:kill)
+        :power_cut => power_loss()
+        :left_running => {}
+      }
+
+      run
+    })
+
+    last = result_of(start_stored(job: short_job))
+    for run in runs { expect not result_of(run).stderr.contains("damaged") }
+    expect last.exit_code == 0 and not last.stderr.contains("damaged")
+    expect last.stdout == result_of(start_run(short_job, archive: "other")).stdout
+
+    stops = attempts.count(attempt => attempt.ending is not :left_running)
+    expect Peers.tiles_at("archive").size <= 6 + stops and Peers.busiest_window() <= 10
+  })
+}
+
+test "a power cut loses no tile but the one that was on its way" {
+  after = each(0..200)
+  with_archives(() => {
+    run = start_stored(job: short_job)
+    wait(2ms * after)
+    power_loss()
+    exit_code = result_of(run).exit_code
+    expect after < 200 or exit_code == 0  // The cuts cover the whole of the run.
+
+    requested = Peers.arrivals.size
+    offline = result_of(start_stored("--max-requests 0", short_job))
+    expect [requested - 1, requested].any(kept => offline.stderr.contains("reused: {kept},"))
+  })
+}
+
+test "whatever fails, a run keeps to its cap, and leaves a store that gives the same map" {
+  with_archives(() => {
+    stdout = result_of(start_run(short_job, archive: "other")).stdout
+    expect result_of(start_stored("--max-requests 2", short_job)).exit_code == 3
+    _ = simulate(() => result_of(start_stored("--max-requests 3", short_job)))
+    expect Peers.tiles_at("archive").size <= 2 + 3
+
+    last = result_of(start_stored(job: short_job))
+    expect last.exit_code == 0 and last.stdout == stdout and not last.stderr.contains("damaged")
+  })
+}
+
+test "a store that can't be written is still read, and the run warns once" {
+  with_archives(() => {
+    stdout = slope_map()
+    expect result_of(start_stored("--max-requests 15")).exit_code == 3
+    main_host().run_function(() => file_details.chmod("maps/tiles", 0o555))
+
+    run = result_of(start_stored())
+    expect run.exit_code == 0 and run.stdout == stdout and saved_files().size == 15
+    expect run.stderr.starts_with("contours: can't save a tile")
+    expect run.stderr.lines().size == 2 and run.stderr.ends_with(summary(25, 15))
   })
 }
