@@ -2,7 +2,7 @@
 import json
 import server/scenarios {
   CommandResult, FakeResponse, PeerRequest, Peers, peer_address, run_command, set_peer,
-  start_command, write_file,
+  start_command, wait, write_file,
 }
 
 with scenarios
@@ -248,5 +248,17 @@ test "a store that isn't a folder, or can't be made, is named before the archive
     run = run_command("{two_tiles} --store {folder} --max-requests {cap} 101")
     expect run.exit_code == 1 and run.stdout == ""
     expect run.stderr.starts_with("contours: can't keep tiles in ") and run.stderr.contains(folder)
+  })
+}
+
+test "saved tiles take no room in the limit" {
+  with_archive(() => {
+    expect contours("{strip} --store tiles --max-requests 4").exit_code == 3
+    wait(11s)
+
+    // There's just room for the other two.
+    run = start_command("--archive {peer_address("archive")} {strip} --store tiles")
+    expect run.wait_for_exit(1s) == 0
+    expect run.stderr() == "contours: requests: 2, reused: 4, segments: 4, notes: 1\n"
   })
 }
