@@ -51,6 +51,7 @@ const bytes_per_write = 64 * 1024
 // proved of a survey and of its pace holds for the whole run.
 claim never uses web.Http except [archive.connect, archive.HttpArchive.fetch]
 claim never uses Archive except [Progress.fetch_rest]
+claim never uses Store.save except [Progress.fetch_rest]
 
 // If the reader has gone, other ways of printing end the program, and skip the wait before exiting.
 claim never uses Stdout except [io.write_stdout, cli.read, cli.report]

@@ -70,6 +70,16 @@ pub fn Progress.new(job: Job) -> Progress {
 //
 // Saved tiles are taken in the order that they'd be requested in, since that order shapes the map.
 pub fn Progress.advance(edit self) -> Tile? {
+  // The mesh gets each tile that's found in the store, as it was found, and no other.
+  claim after Store.load(tile) returned :saved(_) { Terrain.add(tile: tile) called }
+  claim before Terrain.add(_, tile, readings) {
+    last Store.load(tile) returned :saved(kept) and kept == readings
+  }
+
+  // A saved tile never costs a run any of its cap, or makes it ask again once it has given up.
+  claim @request_count == old @request_count
+  claim if (old self).has_given_up() { @has_given_up() and result is none }
+
   while @next_tile() is some(tile) {
     if Store.load(tile) is :saved(readings) {
       @terrain.add(tile, readings)

@@ -31,7 +31,8 @@ pub fn wait_for_turn(site: web.Site) -> Turn {
 
 // Call this before contacting the archive.
 pub fn Turn.begin_requests(edit self) {
-  // The turn is only kept if the mark has been dealt with.
+  // The mark is always looked at, and the turn is only kept if it has been dealt with.
+  claim if old @file is not none { wait_out_stopped_run called }
   claim if @file is not none { wait_out_stopped_run returned _ }
 
   file = @file.take() else return
