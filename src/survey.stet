@@ -80,6 +80,10 @@ pub fn Progress.advance(edit self) -> Tile? {
   claim @request_count == old @request_count
   claim if (old self).has_given_up() { @has_given_up() and result is none }
 
+  // A tile that has been handled is never offered again.
+  claim every tile in old @handled { @handled.has(tile) }
+  claim if result is some(tile) { not @handled.has(tile) }
+
   while @next_tile() is some(tile) {
     if Store.load(tile) is :saved(readings) {
       @terrain.add(tile, readings)
