@@ -64,7 +64,13 @@ None.
 - A saved tile that can't be read, as for lack of permission, counts as not saved. That gets one warning
   in all.
 - After a tile couldn't be saved, the run still tries to save the later ones.
-- A tile that's over the cap isn't a failure, and doesn't count toward five in a row.
+- A saved tile takes no room in the limit or the cap. One that the job wouldn't have asked for is left
+  out of its map, even if it's finer. A failed tile isn't saved.
+- A saved tile ends a row of failures, as a delivered one does. Once five in a row have failed, or the
+  cap is spent, the run requests no more, but goes on refining with saved tiles.
+- If five failures stopped the run, even on its last allowed request, the tiles that are left are
+  `not_requested` and not `over_budget`.
+- A cap is written in digits alone, so `+5` is a wrong command line.
 - A reader that closes the pipe early, as `head` does, counts as a map that couldn't be written.
 - The area's coordinates must be within 100,000 km of zero, and elevations and levels within 100 km.
   A tile with an elevation beyond that counts as failed.
