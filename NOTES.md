@@ -1,7 +1,10 @@
 # Notes
 
 ## Open questions
-None.
+- With `--clip`, may a segment that crosses the border be cut there? Its new end would be inside a
+  triangle, which rule 5 and SPEC.md forbid, and the ticket didn't lift that rule. So it's left out, and
+  a contour may stop short of the north or east side by less than one cell. Cutting would close that
+  gap between sheets, if rule 5 also let a segment end on the area's side.
 
 ## Rules that must always hold
 1. No window of time sees more of my requests than the archive's stated limit, even when my runs
@@ -20,13 +23,17 @@ None.
 11. Each delivered tile is saved before the next request is sent, if there's a store that can take it.
 12. An archive's address can't be read from the store.
 13. No run sends more tile requests than its cap.
+14. With `--clip`, nothing that's printed lies outside the area.
+15. `--clip` never changes which tiles are requested.
 
 ## Other rules
 - The coarse tiles start at the area's south-west corner. Their size is the smallest size, doubled
   until four of them span the longer side. A hill that falls between their points isn't found.
 - Refining asks only for those quarters of a tile that the edge crosses. An edge on the border
   between two tiles refines both.
-- Segments aren't clipped, so they may pass the area's north and east sides by less than one cell.
+- Without `--clip`, segments may pass the area's north and east sides by less than one cell.
+- With `--clip`, a segment is printed if both of its ends, once rounded, are in the area or on its
+  sides. The gap that a crossing segment leaves gets no note.
 - In drawing, a point that's exactly on a level counts as above it. So a ridge that's exactly on a
   level is drawn once in each direction, and a valley floor or a lone peak isn't drawn.
 - A segment has the higher ground on its left. Its ends are rounded to a centimetre, and it's left
