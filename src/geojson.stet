@@ -3,11 +3,12 @@ import json { Json }
 import ./contours { Segment, ends_on_bracketing_edges, segments_in }
 import ./levels { Levels }
 import ./survey { Note, Survey }
-import ./tiles { Place, cells_per_side }
+import ./tiles { Area, Place }
 import ./triangles { Triangle }
 
-// Adds the contour segments and then the notes, and returns the number of segments.
-pub fn write<E>(survey: Survey, levels: Levels, add: fn([u8]) fails E) -> Int {
+// Adds the contour segments and then the notes, and returns the number of segments. If there's an
+// area to clip to, the map shows only that.
+pub fn write<E>(survey: Survey, levels: Levels, clip: Area?, add: fn([u8]) fails E) -> Int {
   // Each segment that's written is for a wanted level, and ends between points that were surveyed.
   claim before segment_feature(segment) {
     levels.has(segment.level) and any triangle: Triangle {
@@ -22,6 +23,10 @@ pub fn write<E>(survey: Survey, levels: Levels, add: fn([u8]) fails E) -> Int {
     for triangle in cell.triangles else [] {
       for segment in segments_in(triangle, levels) {
         if segment.from == segment.to { continue }
+
+        // One that crosses the border can't be cut there, since it has to end on triangle edges.
+        if clip is some(area) and not (area.has(segment.from) and area.has(segment.to)) { continue }
+
         add(separator + segment_feature(segment))
         separator = ",\n"
         segment_count += 1
@@ -30,7 +35,7 @@ pub fn write<E>(survey: Survey, levels: Levels, add: fn([u8]) fails E) -> Int {
   })
 
   for note in survey.notes {
-    add(separator + note_feature(note))
+    add(separator + note_feature(note, clip))
     separator = ",\n"
   }
 
@@ -58,11 +63,11 @@ fn segment_feature(segment: Segment) -> Text {
   feature(json.object().put("level_cm", segment.level).finish(), :line(line))
 }
 
-fn note_feature(note: Note) -> Text {
-  far = cells_per_side
-  ring = [(0, 0), (far, 0), (far, far), (0, far), (0, 0)].map(
-    ((column, row)) => position(note.tile.place(column, row))
-  )
+fn note_feature(note: Note, clip: Area?) -> Text {
+  (south_west, north_east) = clip?.part_of(note.tile) else note.tile.corners()
+  south_east = Place { x: north_east.x, y: south_west.y }
+  north_west = Place { x: south_west.x, y: north_east.y }
+  ring = [south_west, south_east, north_east, north_west, south_west].map(place => position(place))
   properties = json.object().put("reason", note.reason.name).put("note", note.reason.explanation)
   feature(properties.finish(), :polygon(Rings { coordinates: [ring] }))
 }

@@ -6,7 +6,7 @@ fn written(levels: Levels, notes: [Note]) -> (Text, Int) {
   var terrain = Terrain(Area { west: -1, south: 2, east: 0, north: 3 }, 10), text = ""
   terrain.add(Tile { x: -1, y: 2, size: 10 }, List.filled_by(121, i => if i == 0 { 30 } else { 0 }))
   survey = Survey { terrain, notes: copy notes, request_count: 1, reused_count: 0 }
-  count = write(survey, levels, bytes => text.add(bytes.utf8_lossy()))
+  count = write(survey, levels, none, bytes => text.add(bytes.utf8_lossy()))
   _ = json.parse(text)
   (text, count)
 }

@@ -25,6 +25,7 @@ data Options {
   long_edge: Length = 10,  // refine where an edge longer than this straddles a level
   store: cli.File?,        // keep tiles in this folder, and don't request those that it has
   max_requests: big.Nat?,  // send at most this many requests for tiles
+  clip: Bool,              // trim notes to the area, and leave out segments that pass its sides
   levels: WantedLevels,    // the contour levels, in centimetres
 }
 
@@ -105,18 +106,19 @@ fn main() -> u8 {
   }
 
   has_store = options.store is not none
+  clip: Area? = if options.clip { job.area } else { none }
 
   // The pool is quiet because each failure is reported where it's known which tile it was.
   with Http = client.new_pool(quiet: true), Store = edit folder {
     var progress = Progress(job)
-    if progress.advance() is none { return print_map(progress.finish(), job, has_store) }
+    if progress.advance() is none { return print_map(progress.finish(), job, clip, has_store) }
 
     var turn = turns.wait_for_turn(site)
 
     // Another run may have saved the tiles while this one waited.
     if progress.advance() is none {
       turn.end()
-      return print_map(progress.finish(), job, has_store)
+      return print_map(progress.finish(), job, clip, has_store)
     }
 
     turn.begin_requests()
@@ -135,15 +137,15 @@ fn main() -> u8 {
         source.finish()
         turn.end()
       },
-      () => print_map(finished, job, has_store),
+      () => print_map(finished, job, clip, has_store),
     )
 
     exit_code
   }
 }
 
-fn print_map(finished: Survey, job: Job, has_store: Bool) -> u8 {
-  segment_count = write_map(finished, job) catch e {
+fn print_map(finished: Survey, job: Job, clip: Area?, has_store: Bool) -> u8 {
+  segment_count = write_map(finished, job, clip) catch e {
     return io.report(exit_no_map, "contours: the output is incomplete: {e}")
   }
 
@@ -155,9 +157,9 @@ fn print_map(finished: Survey, job: Job, has_store: Bool) -> u8 {
 }
 
 // Returns the number of segments.
-fn write_map(finished: Survey, job: Job) -> Int {
+fn write_map(finished: Survey, job: Job, clip: Area?) -> Int {
   var unwritten = List<u8>()
-  segment_count = geojson.write(finished, job.levels, piece => {
+  segment_count = geojson.write(finished, job.levels, clip, piece => {
     unwritten.extend(piece)
     if unwritten.size >= bytes_per_write {
       io.write_stdout(unwritten)

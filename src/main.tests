@@ -207,6 +207,7 @@ test "a wrong command line is refused before any request" {
     ("--area 0 0 40 20 --smallest-tile 20 --max-requests -1 101", "--max-requests"),
     ("--area 0 0 40 20 --smallest-tile 20 --max-requests 1e3 101", "--max-requests"),
     ("--area 0 0 40 20 --smallest-tile 20 --max-requests= 101", "--max-requests"),
+    ("--area 0 0 40 20 --smallest-tile 20 --clip=yes 101", "--clip"),
   )
   with_archive(() => {
     run = contours(arguments)

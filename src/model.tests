@@ -366,7 +366,7 @@ fn map_of(world: World) -> (Text, List<Served>) {
   var archive = WorldArchive { world }, progress = Progress(job), text = ""
   with Archive, Store = edit archive { progress.fetch_rest() }
   finished = progress.finish()
-  _ = geojson.write(finished, job.levels, bytes => text.add(bytes.utf8_lossy()))
+  _ = geojson.write(finished, job.levels, none, bytes => text.add(bytes.utf8_lossy()))
 
   requested = archive.served.filter(each => not each.is_from_store)
   expect archive.newly_saved == requested.filter(each => each.readings is not none)

@@ -14,12 +14,13 @@ with scenarios
 
 pub const slope_job = "--area 0 0 320 320 --smallest-tile 20 --long-edge 3 101"
 
-type Ground = slope | flat | shore
+pub type Ground = slope | steep | flat | shore
 
 // Takes metres, and gives centimetres.
 fn Ground.elevation(self, x: Int) -> Int {
   match self {
     :slope => x
+    :steep => x * 100
     :flat => 104
     :shore => max(0, x - 104)
   }
@@ -364,7 +365,7 @@ test "if the archive never comes back, five tiles fail and the rest aren't reque
   })
 }
 
-fn Archives.set_ground(edit self, ground: Ground) { @ground = ground }
+pub fn Archives.set_ground(edit self, ground: Ground) { @ground = ground }
 
 test "a level that's exactly on coarse points gets notes there, and no more tiles" {
   (ground, long_edge, level, segment_count, has_notes) = each(

@@ -51,10 +51,30 @@ pub fn Area.overlaps(self, south_west: Place, north_east: Place) -> Bool {
     and north_east.y > @south * 100
 }
 
+// The area includes its four sides.
+pub fn Area.has(self, place: Place) -> Bool {
+  @west * 100 <= place.x <= @east * 100 and @south * 100 <= place.y <= @north * 100
+}
+
+// Returns the south-west and north-east corners of the part of a tile that's in the area.
+pub fn Area.part_of(self, tile: Tile) -> (Place, Place) {
+  (south_west, north_east) = tile.corners()
+  (@nearest_to(south_west), @nearest_to(north_east))
+}
+
+fn Area.nearest_to(self, place: Place) -> Place {
+  Place { x: place.x.clamp(@west * 100, @east * 100), y: place.y.clamp(@south * 100, @north * 100) }
+}
+
 // Columns and rows count from the south-west corner, from 0 to `cells_per_side`.
 pub fn Tile.place(self, column: Int, row: Int) -> Place {
   spacing = @size * 100 / cells_per_side
   Place { x: @x * 100 + column * spacing, y: @y * 100 + row * spacing }
+}
+
+// Returns the south-west and north-east corners.
+pub fn Tile.corners(self) -> (Place, Place) {
+  (@place(0, 0), @place(cells_per_side, cells_per_side))
 }
 
 // Says whether the tile overlaps the rectangle with these corners, or meets it at a side or a

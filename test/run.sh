@@ -4,6 +4,7 @@ set -eu
 export HOME="$PWD"
 
 "$PROGRAM" --help | grep -q -- --smallest-tile
+"$PROGRAM" --help | grep -q -- '--clip  *trim'
 
 code=0
 "$PROGRAM" --archive "$URL" --area 0 0 100 100 --smallest-tile 10 500 > out 2> err || code=$?
