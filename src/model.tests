@@ -20,7 +20,7 @@ table Often  | per_thousand: Int {
   mostly     | 600
 }
 
-// `width` and `height` are in smallest tiles.
+// `width` and `height` are in smallest tiles, and `spare` shortens the last of each by some metres.
 data World {
   seed: u16,
   smallest: Smallest,
@@ -32,10 +32,12 @@ data World {
   tiles_disagree: Bool,
   cap: u8? = none,
   saved: Often = :not_at_all,
+  spare: (u8, u8) = (0, 0),
 }
 
 fn World.job(self) -> Job {
-  (east, north) = (@width * @smallest - 7, @height * @smallest + 3)
+  east = @width * @smallest - Int(@spare.0) % @smallest - 7
+  north = @height * @smallest - Int(@spare.1) % @smallest + 3
   area = Area { west: -7, south: 3, east, north }
   Job {
     area,
@@ -361,12 +363,12 @@ fn Model.expect_notes_on_coarse_segments(self, printed: Drawing) {
 }
 
 // Returns the GeoJSON, and the tiles that it was drawn from.
-fn map_of(world: World) -> (Text, List<Served>) {
+fn map_of(world: World, clip: Area? = none) -> (Text, List<Served>) {
   job = world.job()
   var archive = WorldArchive { world }, progress = Progress(job), text = ""
   with Archive, Store = edit archive { progress.fetch_rest() }
   finished = progress.finish()
-  _ = geojson.write(finished, job.levels, none, bytes => text.add(bytes.utf8_lossy()))
+  _ = geojson.write(finished, job.levels, clip, bytes => text.add(bytes.utf8_lossy()))
 
   requested = archive.served.filter(each => not each.is_from_store)
   expect archive.newly_saved == requested.filter(each => each.readings is not none)
@@ -397,6 +399,37 @@ fn check(world: World) -> Drawing {
   for (_, place), loose_ends in balance { expect loose_ends == 0 or model.may_end_at(place) }
 
   printed
+}
+
+// Returns what --clip should leave of a map, in the same order.
+fn Drawing.within(self, area: Area) -> Drawing {
+  (west, south, east, north) =
+    (area.west * 100, area.south * 100, area.east * 100, area.north * 100)
+  Drawing {
+    lines: @lines.filter(
+      line => [line.from, line.to].all(end => west <= end.x <= east and south <= end.y <= north)
+    ),
+    notes: @notes.map(
+      ((reason, low, high)) => (
+        reason,
+        Place { x: max(low.x, west), y: max(low.y, south) },
+        Place { x: min(high.x, east), y: min(high.y, north) },
+      )
+    ),
+  }
+}
+
+// Returns the whole map and the clipped one.
+fn check_clipped(world: World) -> (Drawing, Drawing) {
+  area = world.job().area
+  whole = read_drawing(map_of(world).0)
+  clipped = read_drawing(map_of(world, area).0)
+  expect clipped == whole.within(area)
+
+  // Clipping never flattens a note, which would hide it.
+  for (_, low, high) in clipped.notes { expect low.x < high.x and low.y < high.y }
+
+  (whole, clipped)
 }
 
 test "the requests, segments and notes are the model's, and contours join up" (world: World) {
@@ -444,4 +477,29 @@ test "the same holds in large worlds" {
   expect reasons == Set.of([
     "smallest_size", "on_level", "no_data", "request_failed", "not_requested", "over_budget",
   ])
+}
+
+test "a clipped map is the part of the whole one that's in the area" (world: World) {
+  set_time_limit(120s)
+  _ = check_clipped(world)
+}
+
+test "the same holds where contours cross the north and east sides" {
+  world = World {
+    seed: 184,
+    smallest: 12,
+    long_edge: 1,
+    width: 5,
+    height: 4,
+    gaps: :rarely,
+    failures: :not_at_all,
+    tiles_disagree: false,
+    spare: (5, 7),
+  }
+
+  Area { east, north, .. } = world.job().area
+  (whole, clipped) = check_clipped(world)
+  expect whole.lines.any(line => line.from.x < east * 100 < line.to.x)
+  expect whole.lines.any(line => line.to.y < north * 100 < line.from.y)
+  expect not clipped.lines.is_empty() and clipped.notes != whole.notes
 }

@@ -101,6 +101,31 @@ def a_ditch_beside_coarse_tiles_costs_little_more_than_one_alone():
     assert beside < 3 * alone, f"{beside:.1f} s of CPU time, against {alone:.1f} s alone"
 
 
+def a_clipped_sheet_shows_its_area_and_nothing_more():
+    def ramp(x, y):
+        return round(7 * x + 11 * y + hills(x, y) / 4)
+
+    def is_inside(place):
+        return 0 <= place[0] <= 2970 and 0 <= place[1] <= 2110
+
+    job = "--area 0 0 2970 2110 --smallest-tile 200 " + " ".join(map(str, range(1001, 44_000, 1000)))
+    tiles, segments, notes = draw(ramp, job)
+    clipped_tiles, clipped_segments, clipped_notes = draw(ramp, job + " --clip")
+    assert clipped_tiles == tiles
+    assert clipped_segments == [each for each in segments if is_inside(each[1]) and is_inside(each[2])]
+    assert len(clipped_segments) < len(segments) and clipped_notes != notes
+
+    for note in notes:
+        [ring] = note["geometry"]["coordinates"]
+        ring[:] = [[min(x, 2970), min(y, 2110)] for x, y in ring]
+    assert clipped_notes == notes
+
+    # A contour stops less than one 20 m cell short of the north or east side.
+    starts = {(level, start) for level, start, _ in clipped_segments}
+    ends = {(level, end) for level, _, end in clipped_segments}
+    assert all(x == 0 or y == 0 or x > 2950 or y > 2090 for _, (x, y) in starts ^ ends)
+
+
 def the_largest_area_is_refined_around_one_point():
     def spike(x, y):
         return 10_000_000 if (x, y) == (-100_000_000, -100_000_000) else -10_000_000
@@ -110,8 +135,16 @@ def the_largest_area_is_refined_around_one_point():
     assert segments == [(0, (-99_999_996.8, -100_000_000), (-100_000_000, -99_999_996.8))]
 
 
+def the_largest_area_is_clipped():
+    _, _, notes = draw(lambda x, y: None, "--area -100000000 -100000000 100000000 100000000 --smallest-tile 1 --clip 0")
+    corners = [corner for note in notes for corner in note["geometry"]["coordinates"][0]]
+    assert len(notes) == 9 and max(map(max, corners)) == -min(map(min, corners)) == 100_000_000
+
+
 a_cone_gives_circles_under_a_tight_limit()
 hills_are_drawn_from_thousands_of_tiles()
 a_narrow_gully_is_followed_for_thousands_of_rounds()
 a_ditch_beside_coarse_tiles_costs_little_more_than_one_alone()
+a_clipped_sheet_shows_its_area_and_nothing_more()
 the_largest_area_is_refined_around_one_point()
+the_largest_area_is_clipped()
