@@ -3,7 +3,7 @@ import json { Json }
 import ./contours { Segment, ends_on_bracketing_edges, segments_in }
 import ./levels { Levels }
 import ./survey { Note, Survey }
-import ./tiles { Area, Place }
+import ./tiles { Area, Place, is_in_area }
 import ./triangles { Triangle }
 
 // Adds the contour segments and then the notes, and returns the number of segments. If there's an
@@ -14,6 +14,11 @@ pub fn write<E>(survey: Survey, levels: Levels, clip: Area?, add: fn([u8]) fails
     levels.has(segment.level) and any triangle: Triangle {
       survey.terrain.has_corners_of(triangle) and ends_on_bracketing_edges(segment, triangle)
     }
+  }
+
+  // In a clipped map, no position of a segment or a note is outside the area.
+  claim before position(place) {
+    if clip is some(area) { is_in_area(place, area) }
   }
 
   add(`{"type":"FeatureCollection","features":[`)

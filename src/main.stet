@@ -44,6 +44,17 @@ type Bounds = (Metres, Metres, Metres, Metres)
 
 type WantedLevels = List<Elevation> where it.size > 0
 
+fn Options.job(self) -> Job {
+  (west, south, east, north) = @area
+  Job {
+    area: Area { west, south, east, north },
+    levels: sorted_levels(@levels),
+    smallest: @smallest_tile,
+    long_edge: @long_edge,
+    max_requests: @max_requests?.to_u64(),  // A larger cap could never be reached.
+  }
+}
+
 const exit_no_map = 1
 const exit_tiles_missing = 3
 const bytes_per_write = 64 * 1024
@@ -84,20 +95,25 @@ fn main() -> u8 {
   // A stopped run's mark is only read under the lock, since it's also there during another's turn.
   claim before turns.wait_out_stopped_run(_) { io.File.lock returned _ }
 
+  // The survey gets the job that it would get without --clip.
+  claim before Progress.new(job) {
+    last cli.read<Options> returned given and job == Options { ..given, clip: false }.job()
+  }
+
+  // The map is clipped exactly when that's asked for, and to the area on the command line.
+  claim before geojson.write(_, _, clip, _) {
+    last cli.read<Options> returned given and match clip {
+      some(area) => given.clip and given.area == (area.west, area.south, area.east, area.north)
+      none => not given.clip
+    }
+  }
+
   options = cli.read<Options>("contours") catch e { return cli.report(e) }
   url = settings.parse_url(options.archive.setting())
     else return cli.report(cli.invalid("contours", "--archive has to be an http or https URL"))
   site = web.site(url) catch e { return cli.report(cli.invalid("contours", "--archive: {e}")) }
 
-  (west, south, east, north) = options.area
-  job = Job {
-    area: Area { west, south, east, north },
-    levels: sorted_levels(options.levels),
-    smallest: options.smallest_tile,
-    long_edge: options.long_edge,
-    max_requests: options.max_requests?.to_u64(),  // A larger cap could never be reached.
-  }
-
+  job = options.job()
   var folder = store.open(options.store?.path(), site) catch e {
     return io.report(
       exit_no_map,

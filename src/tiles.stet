@@ -51,13 +51,38 @@ pub fn Area.overlaps(self, south_west: Place, north_east: Place) -> Bool {
     and north_east.y > @south * 100
 }
 
+// Takes the sides in metres.
+spec fn is_between(place: Place, west: Int, south: Int, east: Int, north: Int) -> Bool {
+  100 * west <= place.x <= 100 * east and 100 * south <= place.y <= 100 * north
+}
+
+pub spec fn is_in_area(place: Place, area: Area) -> Bool {
+  is_between(place, area.west, area.south, area.east, area.north)
+}
+
+spec fn is_in_tile(place: Place, tile: Tile) -> Bool {
+  is_between(place, tile.x, tile.y, tile.x + tile.size, tile.y + tile.size)
+}
+
 // The area includes its four sides.
 pub fn Area.has(self, place: Place) -> Bool {
+  claim result == is_in_area(place, self)
+
   @west * 100 <= place.x <= @east * 100 and @south * 100 <= place.y <= @north * 100
 }
 
 // Returns the south-west and north-east corners of the part of a tile that's in the area.
 pub fn Area.part_of(self, tile: Tile) -> (Place, Place) {
+  claim is_in_area(result.0, self) and is_in_area(result.1, self)
+
+  // If the two meet, the part has every place that's in both, and no other.
+  claim if any common: Place { is_in_area(common, self) and is_in_tile(common, tile) } {
+    every place: Place {
+      (result.0.x <= place.x <= result.1.x and result.0.y <= place.y <= result.1.y)
+        == (is_in_area(place, self) and is_in_tile(place, tile))
+    }
+  }
+
   (south_west, north_east) = tile.corners()
   (@nearest_to(south_west), @nearest_to(north_east))
 }
