@@ -49,3 +49,66 @@ x in metres. It takes 40 tiles.
 6. **A store's tiles can't be links to files outside it.** With a folder of links to another store's 40
    tiles, the slope job warned, and requested all 40 on every run. The store itself may be a link.
    Should such links be followed, so that stores can be merged that way?
+
+## 2027-01-07, at a6af4b7 (where the last review didn't look)
+
+**One bug was found.** It's narrow, and loses no data. The built program was run against scripted
+archives on the loopback address.
+
+- Working https (TLS 1.2 and 1.3, and a job of 19,946 tiles) and IPv6, with three runs that spelt one
+  address differently. Handshakes that failed, connections that broke after the request, and a killed
+  TLS helper. No tile came twice in a run.
+- A full disk, denied access, a read-only disk and I/O errors, injected at the calls that the store and
+  the file of turns make, one at a time. Also limits on file size and open files. Every map that was
+  printed was right, and the next run requested what hadn't been saved.
+- Five kinds of signal, in a request and in a wait, each followed by a second run. A 35 s suspension.
+- Output to pipes, sockets and terminals that nobody was reading, and to non-blocking ones.
+- Replies with a 103, a byte order mark, `101.0`, extra or repeated fields, and extreme limits.
+- 250 drawn jobs, many at the ends of the allowed coordinates, sizes and elevations. Contours joined up,
+  and the clipped and stored maps agreed with the whole one. A 33 km ditch beside a coarse tile's side.
+
+Not tried: a real power cut, real file permissions (the errors were injected), and other systems than Linux.
+
+### Bug: a run can keep its turn until its map is read
+
+The archive's elevation in centimetres is x in metres, and its limit is never reached.
+
+    C="tmp/main --archive $URL --smallest-tile 20 --long-edge 3"
+    $C --area 0 0 320 480 101 2>&1 | { sleep 1; $C --area 0 0 320 320 101 > b; cat > a; }
+
+- **The right answer:** both runs finish in about a second. NOTES.md says that a turn "doesn't wait for
+  its map to be read", and the first run has had all of its 48 tiles.
+- **What it did:** the second run said `waiting for another run to finish with this archive`, and both
+  were still stuck when they were killed 130 s later. A run that's started separately waits too, until
+  the first one's pipe is read. Killing the first run instead costs the next one the 30 s wait.
+- **When:** it depends on the map's size. In place of 480, north sides of 471, 490, 500, 990 and 1000
+  hung too (maps of 61,657 to 65,325 bytes, and 129,515 to 130,826). With 470, 501, 970, 1010 and four
+  larger ones up to 7900, or without `2>&1`, both runs finished.
+
+### For the owner to decide
+
+These follow the six above, and use the same slope job. The sheet is
+`--area 0 0 10000 10000 --smallest-tile 25`, whose coarse points are 320 m apart.
+
+7. **A whole hill can be missed, with no note.** A cone 50 m high and 400 m across at 4960, 4960 gave
+   the sheet no segments, no notes and exit 0, for levels 1001, 2001, 3001 and 4001. At 4800, 4800 it
+   gave 1,074 segments. NOTES.md says so, but README.md doesn't, and no option sets the coarse grid.
+   Should one?
+8. **A missing point hides the surveyed ground around it, up to a coarse cell away.** A cone 600 m across
+   at 4800, 4800 gave 1,616 segments, and none once its summit alone was null. With null for x under 10 m,
+   as at a coast, and ground rising 10 cm a metre, levels 501, 1001, 2001 and 3001 gave no segments. Both
+   exit with 0, and have `no_data` notes that are 3.2 km wide. Should a cell with some corners surveyed
+   be refined?
+9. **One 503 stops a run for a whole window, whatever Retry-After says.** With 1,000 allowed in 40 s, the
+   slope job's third tile got a 503 with `Retry-After: 1`. The run paused for 40 s, and didn't say so.
+   With a daily limit it was still paused when it was killed after 45 s. By NOTES.md that lasts a day,
+   during which it keeps its turn. Should a 503's shorter Retry-After be believed?
+10. **A store that spans a new survey gives false contours, with no warning.** The slope job was capped at
+    16 requests, the ground was raised by 10 cm, and the job was finished from the same store. It drew
+    the true line at x = 91, and 240 more segments between x = 94 and 97, with no notes and exit 0.
+    Tiles that were all null when saved stay so too. README.md says to start afresh, but a user may not
+    know of the survey. Should a run warn when its tiles disagree about a point?
+11. **An https archive has to mark the end of each reply.** One that sent no Content-Length, and closed
+    with no TLS close_notify, had five whole tiles refused, and the job stopped with exit 3. The same
+    replies work over http. The message says to set `Request.allow_close_delimited`, which a user can't
+    do. Should such replies be taken, since JSON that's cut short wouldn't parse anyway?
