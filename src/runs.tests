@@ -28,6 +28,9 @@ fn Ground.elevation(self, x: Int) -> Int {
 
 pub data Arrival { archive: Text, tile: Tile, at: MonotonicTime }
 
+// What an archive does with a request for a tile. `raised` adds to every elevation.
+pub type Answer = raised(by: Int)
+
 // Each archive states the same limit, and counts its own requests. None of them enforces it.
 pub shared type Archives {
   ground: Ground = :slope,
@@ -36,7 +39,11 @@ pub shared type Archives {
   pub arrivals: List<Arrival> = [],  // This includes those that are still on their way.
   next_delay: Duration = 0s,
   refused: Tile? = none,
+  answers: List<Answer> = [],
 }
+
+// The next requests for tiles get these answers, and later ones get the ground as it is.
+pub fn Archives.answer_with(edit self, take answers: List<Answer>) { @answers = answers }
 
 // The archives answer 404 for this tile.
 pub fn Archives.refuse(edit self, tile: Tile?) { @refused = tile }
@@ -70,10 +77,12 @@ pub Archives is Peers {
     @arrivals.push(Arrival { archive: request.peer, tile, at: now + delay })
     if @refused == tile { return FakeResponse { status: 404 } }
 
+    :raised(by) = if @answers.is_empty() { Answer.raised(0) } else { @answers.remove(0) }
+
     // Under /north, the ground is turned so that it rises to the north.
     elevations = List.filled_by(121, i => {
       (x, y) = (tile.x + i % 11 * tile.size / 10, tile.y + i / 11 * tile.size / 10)
-      @ground.elevation(if request.route.has("north") { y } else { x })
+      @ground.elevation(if request.route.has("north") { y } else { x }) + by
     })
 
     FakeResponse {
