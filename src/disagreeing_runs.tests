@@ -2,7 +2,11 @@
 // runs.tests.
 import json
 import server/scenarios { CommandResult, Peers, run_command, write_file }
-import ./runs { Answer, Archives, expect_whole_map, result_of, slope_job, start_run, with_archives }
+import ./runs {
+  Answer, Archives, Digit, expect_whole_map, result_of, short_job, slope_job, start_run,
+  with_archives,
+}
+import ./tiles { Tile }
 
 with scenarios, Peers = Archives()
 
@@ -141,5 +145,43 @@ test "one tile gets no warning, and --clip leaves out its segments that cross th
       ["[[4.50,1.50],[4.50,0.00]]", "[[4.50,2.00],[4.50,1.50]]"],
       "contours: requests: 0, reused: 1, segments: 2, notes: 0\n",
     )
+  })
+}
+
+// Takes the tiles in the order that they're used. The first elevation for a place is the one drawn.
+fn greatest_difference(tiles: [(Tile, List<Int?>)]) -> Int {
+  var given = Map<(Int, Int), List<Int>>()
+  for (tile, elevations) in tiles {
+    for i, reading in elevations {
+      place = (tile.x * 10 + i % 11 * tile.size, tile.y * 10 + i / 11 * tile.size)
+      if reading is some(elevation) { given.get_or_insert(place, []).push(elevation) }
+    }
+  }
+
+  given.values().flat_map(all => all.map(each => (each - all[0]).abs())).max() else 0
+}
+
+type Answers = List<Answer> where it.size <= 10
+
+test "whatever tiles a run uses, it warns exactly if they disagree, and says by how much" (
+  answers: Answers,
+  saved: Digit?,
+  is_reader_gone: Bool,
+) {
+  with_archives(() => {
+    Peers.answer_with(answers)
+    job = if saved is none { "{short_job}" } else { "{short_job} --store tiles" }
+    if saved is some(count) { _ = result_of(start_run("{job} --max-requests {count}")) }
+
+    run = start_run(job)
+    if is_reader_gone { run.close_output() }
+    result = result_of(run)
+    expect result.exit_code == if is_reader_gone { 1 } else { 0 }
+
+    // The last line is the summary, or says that the output is incomplete.
+    lines = result.stderr.lines().map(line => "{line}\n")
+    difference = greatest_difference(Peers.delivered)
+    expect lines[..lines.size - 1].join("")
+      == if difference > 0 { warning(difference, saved is not none) } else { "" }
   })
 }

@@ -28,8 +28,11 @@ fn Ground.elevation(self, x: Int) -> Int {
 
 pub data Arrival { archive: Text, tile: Tile, at: MonotonicTime }
 
-// What an archive does with a request for a tile. `raised` adds to every elevation.
-pub type Answer = raised(by: Int)
+// What an archive does with a request for a tile.
+pub type Answer =
+  | raised(by: i8)             // adds to every elevation
+  | bumped(point: u8, by: i8)  // adds to just one, if the tile has a point with that number
+  | blank                      // gives null for every point
 
 // Each archive states the same limit, and counts its own requests. None of them enforces it.
 pub shared type Archives {
@@ -37,6 +40,7 @@ pub shared type Archives {
   requests: Int = 10,
   window: Duration = 500ms,
   pub arrivals: List<Arrival> = [],  // This includes those that are still on their way.
+  pub delivered: List<(Tile, List<Int?>)> = [],
   next_delay: Duration = 0s,
   refused: Tile? = none,
   answers: List<Answer> = [],
@@ -77,14 +81,20 @@ pub Archives is Peers {
     @arrivals.push(Arrival { archive: request.peer, tile, at: now + delay })
     if @refused == tile { return FakeResponse { status: 404 } }
 
-    :raised(by) = if @answers.is_empty() { Answer.raised(0) } else { @answers.remove(0) }
+    answer = if @answers.is_empty() { Answer.raised(0) } else { @answers.remove(0) }
 
     // Under /north, the ground is turned so that it rises to the north.
-    elevations = List.filled_by(121, i => {
+    elevations: List<Int?> = List.filled_by(121, i => {
       (x, y) = (tile.x + i % 11 * tile.size / 10, tile.y + i / 11 * tile.size / 10)
-      @ground.elevation(if request.route.has("north") { y } else { x }) + by
+      elevation = @ground.elevation(if request.route.has("north") { y } else { x })
+      match answer {
+        :raised(by) => elevation + by
+        :bumped(point, by) => if i == point { elevation + by } else { elevation }
+        :blank => none
+      }
     })
 
+    @delivered.push((tile, elevations))
     FakeResponse {
       body: json.object().put("elevations", elevations).finish(),
       delay_ms: delay.ms(),
