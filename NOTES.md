@@ -25,6 +25,7 @@
 13. No run sends more tile requests than its cap.
 14. With `--clip`, nothing that's printed lies outside the area.
 15. `--clip` never changes which tiles are requested.
+16. A map that's drawn from tiles that disagree always comes with a warning.
 
 ## Other rules
 - The coarse tiles start at the area's south-west corner. Their size is the smallest size, doubled
@@ -39,6 +40,8 @@
 - A segment has the higher ground on its left. Its ends are rounded to a centimetre, and it's left
   out if they're then the same.
 - If two tiles disagree about a point, the first elevation is used. A null never hides an elevation.
+- The warning that tiles disagree comes before the map, so that part of a map never goes without it.
+  It covers every point of the tiles that are used, even outside the area.
 - A cell with a corner that wasn't surveyed has no contours, and isn't refined.
 - Requests go one at a time, each on a new connection with 30 s to finish. Redirects aren't followed.
 - Any failure to connect is tried again, including a failed lookup, a TLS handshake that fails, and

@@ -108,6 +108,12 @@ fn main() -> u8 {
     }
   }
 
+  // No part of a map whose tiles disagree is printed until there's been a warning.
+  claim before geojson.write(drawn, _, _, _) {
+    drawn.terrain.disagreement == 0
+      or warn_of_disagreement(centimetres: drawn.terrain.disagreement) returned _
+  }
+
   options = cli.read<Options>("contours") catch e { return cli.report(e) }
   url = settings.parse_url(options.archive.setting())
     else return cli.report(cli.invalid("contours", "--archive has to be an http or https URL"))
@@ -161,6 +167,9 @@ fn main() -> u8 {
 }
 
 fn print_map(finished: Survey, job: Job, clip: Area?, has_store: Bool) -> u8 {
+  disagreement = finished.terrain.disagreement
+  if disagreement > 0 { warn_of_disagreement(disagreement, has_store) }
+
   segment_count = write_map(finished, job, clip) catch e {
     return io.report(exit_no_map, "contours: the output is incomplete: {e}")
   }
@@ -170,6 +179,13 @@ fn print_map(finished: Survey, job: Job, clip: Area?, has_store: Bool) -> u8 {
     "contours: requests: {finished.request_count}{reused}, segments: {segment_count}, notes: {finished.notes.size}"
   )
   if finished.notes.any(note => note.reason.lacks_tile) { exit_tiles_missing } else { 0 }
+}
+
+fn warn_of_disagreement(centimetres: Int, has_store: Bool) {
+  claim Log.line called
+
+  advice: LogLine = if has_store { "; the store may hold an older survey" } else { "" }
+  Log.line("contours: tiles disagree by up to {centimetres} cm, so contours may be false{advice}")
 }
 
 // Returns the number of segments.

@@ -11,6 +11,8 @@ pub type Terrain {
   pub readonly smallest: Length,
   fetched: Set<Tile> = Set(),
   readings: Map<Place, Elevation?> = Map(),
+  // The most that a tile's elevation for a place differs from the one that's used, in centimetres.
+  pub readonly disagreement: Size = 0,
 }
 
 // A square between four neighbouring points of a tile.
@@ -43,6 +45,11 @@ spec fn is_reading_of(point: Point, tile: Tile, readings: Readings) -> Bool {
   }
 }
 
+// A place that has no elevation differs from nothing.
+spec fn Terrain.difference_from(self, point: Point) -> Int {
+  if @readings.get(point.place) is some(some(used)) { (point.elevation - used).abs() } else { 0 }
+}
+
 // Where tiles disagree about a point, the first elevation stays, so the mesh has no steps in it.
 // A gap gives way to an elevation, whichever came first.
 pub fn Terrain.add(edit self, tile: Tile, readings: Readings) {
@@ -62,10 +69,31 @@ pub fn Terrain.add(edit self, tile: Tile, readings: Readings) {
     if is_reading_of(point, tile, readings) { @readings.get(point.place) is some(some(_)) }
   }
 
+  // No difference from an elevation that's used goes unnoticed, or is forgotten.
+  claim @disagreement >= old @disagreement
+  claim every point: Point {
+    if is_reading_of(point, tile, readings) { @difference_from(point) <= @disagreement }
+  }
+
+  // Nor is one made up.
+  claim @disagreement == old @disagreement or any point: Point {
+    is_reading_of(point, tile, readings) and @difference_from(point) == @disagreement
+  }
+
   @fetched.add(tile)
   for i, reading in readings {
+    invariant @disagreement == old @disagreement or any point: Point {
+      is_reading_of(point, tile, readings) and @difference_from(point) == @disagreement
+    }
+
     place = tile.place(i % points_per_side, i / points_per_side)
-    if @readings.get(place) is not some(some(_)) { @readings[place] = reading }
+    if @readings.get(place) is some(some(used)) {
+      elevation = reading else continue
+      @disagreement = max(@disagreement, (elevation - used).abs())
+      prove is_reading_of(Point { place, elevation }, tile, readings)
+    } else {
+      @readings[place] = reading
+    }
   }
 }
 
