@@ -34,6 +34,10 @@ pub type Answer =
   | bumped(point: u8, by: i8)  // adds to just one, if the tile has a point with that number
   | blank                      // gives null for every point
 
+pub data Refusal { status: Int }
+
+fn Refusal.response(self) -> FakeResponse { FakeResponse { status: @status } }
+
 // Each archive states the same limit, and counts its own requests. None of them enforces it.
 pub shared type Archives {
   ground: Ground = :slope,
@@ -44,7 +48,15 @@ pub shared type Archives {
   next_delay: Duration = 0s,
   refused: Tile? = none,
   answers: List<Answer> = [],
+  refusals: List<Refusal?> = [],
+  sea: Refusal? = none,
 }
+
+// The next requests for tiles get these refusals, or for a none, their tile.
+pub fn Archives.refuse_next(edit self, take refusals: List<Refusal?>) { @refusals = refusals }
+
+// The archives refuse every tile whose y is under 160.
+pub fn Archives.flood_south(edit self, refusal: Refusal) { @sea = refusal }
 
 // The next requests for tiles get these answers, and later ones get the ground as it is.
 pub fn Archives.answer_with(edit self, take answers: List<Answer>) { @answers = answers }
@@ -80,6 +92,10 @@ pub Archives is Peers {
     delay = replace(edit @next_delay, 0s)
     @arrivals.push(Arrival { archive: request.peer, tile, at: now + delay })
     if @refused == tile { return FakeResponse { status: 404 } }
+    if tile.y < 160 and @sea is some(refusal) { return refusal.response() }
+    if not @refusals.is_empty() and @refusals.remove(0) is some(refusal) {
+      return refusal.response()
+    }
 
     answer = if @answers.is_empty() { Answer.raised(0) } else { @answers.remove(0) }
 

@@ -1,0 +1,41 @@
+// Whole runs in which the archive refuses tiles, against the fake archives of runs.tests.
+import server/scenarios { CommandResult, Peers }
+import ./runs { Archives, Refusal, result_of, slope_job, start_run, with_archives }
+
+with scenarios, Peers = Archives()
+
+fn expect_failures(run: CommandResult, failed: Int, not_requested: Int) {
+  expect run.exit_code == 3 and run.stdout.count("Polygon") == failed + not_requested
+  expect run.stdout.count("request_failed") == failed
+  expect run.stdout.count("not_requested") == not_requested
+}
+
+test "the land is drawn though the archive answers 404 for the sea, which is asked for each time" {
+  with_archives(() => {
+    Peers.flood_south(Refusal { status: 404 })
+    for counts in ["requests: 28, reused: 0", "requests: 8, reused: 20"] {
+      run = result_of(start_run("{slope_job} --store tiles"))
+      expect_failures(run, failed: 8, not_requested: 0)
+      expect run.stdout.count("LineString") == 160
+      expect run.stderr.ends_with("contours: {counts}, segments: 160, notes: 8\n")
+    }
+
+    expect Peers.arrivals.size == 28 + 8
+  })
+}
+
+test "five 403s in a row stop a run" {
+  with_archives(() => {
+    Peers.flood_south(Refusal { status: 403 })
+    expect_failures(result_of(start_run(slope_job)), failed: 5, not_requested: 11)
+    expect Peers.arrivals.size == 5
+  })
+}
+
+test "a 404 doesn't end a row of failures" {
+  with_archives(() => {
+    Peers.refuse_next([403, 403, 404, 403, 403, 403].map(status => some(Refusal { status })))
+    expect_failures(result_of(start_run(slope_job)), failed: 6, not_requested: 10)
+    expect Peers.arrivals.size == 6
+  })
+}
