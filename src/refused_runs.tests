@@ -39,3 +39,35 @@ test "a 404 doesn't end a row of failures" {
     expect Peers.arrivals.size == 6
   })
 }
+
+table Outcome | status: Int? {
+  not_found   | 404
+  forbidden   | 403
+  gone        | 410
+  too_many    | 429
+  broken      | 500
+  delivered   | none
+}
+
+test "a run only gives up once five tiles in a row have failed, leaving aside every 404" (
+  outcomes: [Outcome; 16],
+) {
+  with_archives(() => {
+    Peers.set_ground(:flat)  // The job is just its 16 coarse tiles.
+    Peers.refuse_next(outcomes.map(outcome => outcome.status.map(status => Refusal { status })))
+    run = result_of(start_run(slope_job))
+
+    var requested = List<Outcome>()
+    for outcome in outcomes {
+      latest = requested.filter(each => each is not :not_found).last_items(5)
+      if latest.count(each => each is not :delivered) == 5 { break }
+      requested.push(outcome)
+    }
+
+    expect Peers.arrivals.size == requested.size
+    failed = requested.count(each => each is not :delivered)
+    if failed > 0 {
+      expect_failures(run, failed, not_requested: 16 - requested.size)
+    }
+  })
+}
