@@ -74,10 +74,14 @@ pub HttpArchive is Archive {
     claim @pace.resumes_at >= (old @pace).resumes_at
 
     outcome = @request(tile) catch _ { return :failed }
-    is_unsent = outcome is :not_sent(_)
+    failure: Archive.fetch = match outcome {
+      :not_sent(_) => :unsent
+      else => if outcome.status() is some(404) { :not_found } else { :failed }
+    }
+
     reply = outcome.require_success(tile_request).parse_json<TileReply>() catch e {
       Log.line("contours: can't get the {tile.size} m tile at {tile.x}, {tile.y}: {e}")
-      return if is_unsent { :unsent } else { :failed }
+      return failure
     }
 
     :delivered(reply.elevations)

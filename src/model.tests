@@ -33,6 +33,7 @@ data World {
   cap: u8? = none,
   saved: Often = :not_at_all,
   spare: (u8, u8) = (0, 0),
+  sea: Often = :not_at_all,
 }
 
 fn World.job(self) -> Job {
@@ -73,17 +74,25 @@ fn World.is_saved(self, tile: Tile) -> Bool {
   @noise(tile.size, tile.x, tile.y) < @saved.per_thousand
 }
 
+// The archive answers 404 for these tiles.
+fn World.is_sea(self, tile: Tile) -> Bool { @noise(tile.y, tile.size, tile.x) < @sea.per_thousand }
+
 fn place_in(tile: Tile, column: Int, row: Int) -> Place {
   Place { x: tile.x * 100 + column * tile.size * 10, y: tile.y * 100 + row * tile.size * 10 }
 }
 
-data Served { tile: Tile, readings: Readings?, is_from_store: Bool = false }
+data Served { tile: Tile, readings: Readings?, is_from_store: Bool = false, is_sea: Bool = false }
 
 // This is the store too, so that `served` has the tiles from both in order.
 type WorldArchive { world: World, served: List<Served> = [], newly_saved: List<Served> = [] }
 
 WorldArchive is Archive {
   fn fetch(edit self, tile: Tile) -> Archive.fetch {
+    if @world.is_sea(tile) {
+      @served.push(Served { tile, readings: none, is_sea: true })
+      return :not_found
+    }
+
     if @world.noise(tile.x, tile.y, tile.size) < @world.failures.per_thousand {
       @served.push(Served { tile, readings: none })
       return :failed
@@ -262,7 +271,10 @@ fn Model.replay(edit self, world: World, served: [Served]) {
 }
 
 fn has_given_up(served: [Served]) -> Bool {
-  served.split_where(each => each.readings is not none).any(failures => failures.size >= 5)
+  served
+    .filter(each => not each.is_sea)
+    .split_where(each => each.readings is not none)
+    .any(failures => failures.size >= 5)
 }
 
 fn Model.may_request(self, served: [Served]) -> Bool {
@@ -441,7 +453,7 @@ test "whichever tiles are saved, a run that gets all that it needs prints the sa
   drawn: World,
 ) {
   set_time_limit(120s)
-  world = World { ..drawn, failures: :not_at_all, cap: none }
+  world = World { ..drawn, failures: :not_at_all, sea: :not_at_all, cap: none }
   expect map_of(world).0 == map_of(World { ..world, saved: :not_at_all }).0
 }
 
@@ -471,6 +483,7 @@ test "the same holds in large worlds" {
       for (reason, _, _) in check(world).notes { reasons.add(reason) }
       capped = World { ..world, cap: 20, saved: if smallest == 5 { :mostly } else { :sometimes } }
       for (reason, _, _) in check(capped).notes { reasons.add(reason) }
+      _ = check(World { ..world, sea: :mostly })
     }
   }
 

@@ -6,8 +6,9 @@ import ./triangles { Point, Triangle, distance_squared }
 
 pub port Archive {
   // Waits until the archive's limit allows a request, and then makes one. The tile is `unsent` if
-  // no connection could be made, even after a while.
-  fetch(tile: Tile) within forever -> delivered(Readings) | failed | unsent
+  // no connection could be made, even after a while, and `not_found` if the archive says that it
+  // has no such tile, as it may for the sea.
+  fetch(tile: Tile) within forever -> delivered(Readings) | not_found | failed | unsent
 }
 
 // The tiles that this archive has delivered to any run. The store reports its own problems, and a
@@ -17,7 +18,8 @@ pub port Store {
   save(tile: Tile, readings: Readings) within forever -> done
 }
 
-// After this many, the archive is taken to be down or to have shut us out, and is left alone.
+// After this many, the archive is taken to be down or to have shut us out, and is left alone. A
+// tile that isn't found says nothing either way, so it neither adds to a row nor ends one.
 const max_failures_in_a_row = 5
 
 // What the user asked for. An edge is long if it's longer than `long_edge` metres.
@@ -158,7 +160,7 @@ pub fn Progress.fetch_rest(edit self) {
       @failures_in_a_row = 0
     } else {
       @notes.push(Note { tile, reason: :request_failed })
-      @failures_in_a_row += 1
+      if fetched is not :not_found { @failures_in_a_row += 1 }
     }
   }
 }
