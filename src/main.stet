@@ -92,6 +92,14 @@ fn main() -> u8 {
 
   claim after turns.wait_for_turn(_) returned _ { Turn.end called }
 
+  // Standard error blocks the whole run while nobody is reading it. So once every tile has been
+  // dealt with, nothing is written there until the turn has ended.
+  claim before Log.line(_) {
+    if Progress.fetch_rest returned _ { Turn.end returned _ }
+  }
+
+  claim never uses Stderr except [cli.read, cli.report]
+
   // A stopped run's mark is only read under the lock, since it's also there during another's turn.
   claim before turns.wait_out_stopped_run(_) { io.File.lock returned _ }
 
