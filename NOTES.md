@@ -26,6 +26,7 @@
 14. With `--clip`, nothing that's printed lies outside the area.
 15. `--clip` never changes which tiles are requested.
 16. A map that's drawn from tiles that disagree always comes with a warning.
+17. Once a run has dealt with its last tile, its unread output never holds up another run.
 
 ## Other rules
 - The coarse tiles start at the area's south-west corner. Their size is the smallest size, doubled
@@ -54,10 +55,15 @@
   this machine's clock.
 - If a request was sent and got a 5xx or no reply, the tool pauses for 30 s, in case it's still on its
   way. If that was the last request, it prints the map during that pause, and keeps its turn until
-  the end of it, so that the next run's `used` includes the request.
+  the end of it, so that the next run's `used` includes the request. What's left to say on standard
+  error, such as the summary, waits for the end of the turn. So does a map whose tiles disagree, since
+  its warning comes first.
+- A failed tile, or a problem with the store, is reported when the run comes to the next tile that it
+  has to request, or else once its turn has ended. While it has more to request, a run whose standard
+  error is full does hold up others.
 - A run asks for its turn when it comes to the first tile that it has to request. The turn lasts until
-  it has dealt with every tile, but doesn't wait for its map to be read. Runs that are waiting go in
-  no set order. A run that's suspended, as by Ctrl-Z, keeps its turn.
+  it has dealt with every tile. Runs that are waiting go in no set order. A run that's suspended, as by
+  Ctrl-Z, keeps its turn.
 - A run that's waiting for its turn doesn't look in the store again until it gets it. If it then has
   nothing left to request, it doesn't ask for the limit or wait for a stopped run.
 - A run that's stopped in its turn, once it has found a tile to request there, makes the next one with

@@ -2,6 +2,7 @@
 import json { Json }
 import web
 import ./pace { Pace, StatedLimit, sleep }
+import ./reports { Reports }
 import ./survey { Archive }
 import ./terrain { Readings }
 import ./tiles { Tile }
@@ -73,6 +74,12 @@ pub HttpArchive is Archive {
     // A pause is never cut short.
     claim @pace.resumes_at >= (old @pace).resumes_at
 
+    // This may be the last tile, so nothing is written to standard error once it has been sent.
+    claim before Log.line(_) {
+      every web.Client.send(_, _, _) returned reply { reply is :not_sent(_) }
+    }
+
+    reports.print()
     outcome = @request(tile) catch _ { return :failed }
     failure: Archive.fetch = match outcome {
       :not_sent(_) => :unsent
@@ -80,13 +87,15 @@ pub HttpArchive is Archive {
     }
 
     reply = outcome.require_success(tile_request).parse_json<TileReply>() catch e {
-      Log.line("contours: can't get the {tile.size} m tile at {tile.x}, {tile.y}: {e}")
+      Reports.add("contours: can't get the {tile.size} m tile at {tile.x}, {tile.y}: {e}")
       return failure
     }
 
     :delivered(reply.elevations)
   }
 }
+
+pub fn HttpArchive.has_late_request(self) -> Bool { @pace.time_until_arrivals() > 0s }
 
 // Call this before ending the turn. The next run learns of our requests from the archive's `used`,
 // which would leave out one that's still on its way.

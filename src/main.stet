@@ -11,6 +11,7 @@ import web
 import ./archive
 import ./geojson
 import ./levels { Elevation, sorted_levels }
+import ./reports
 import ./store
 import ./survey { Archive, Job, Progress, Store, Survey }
 import ./tiles { Area, Length, Metres }
@@ -143,6 +144,7 @@ fn main() -> u8 {
     var progress = Progress(job)
     if progress.advance() is none { return print_map(progress.finish(), job, clip, has_store) }
 
+    reports.print()
     var turn = turns.wait_for_turn(site)
 
     // Another run may have saved the tiles while this one waited.
@@ -154,39 +156,38 @@ fn main() -> u8 {
     turn.begin_requests()
     var source = archive.connect(site) catch e {
       turn.end()
+      reports.print()
       return io.report(exit_no_map, "contours: can't get the archive's limit: {e}")
     }
 
     with Archive = edit source { progress.fetch_rest() }
     finished = progress.finish()
 
-    // The turn doesn't wait for the printing, since the map's reader may be waiting for another
-    // run.
-    (_, exit_code) = tasks.all(
-      () => {
-        source.finish()
-        turn.end()
-      },
-      () => print_map(finished, job, clip, has_store),
-    )
+    // Standard output doesn't block other tasks, so the map can go out while the turn waits for a
+    // late request. One that needs a warning can't.
+    if source.has_late_request() and finished.terrain.disagreement == 0 {
+      (_, written) = tasks.all(
+        () => {
+          source.finish()
+          turn.end()
+        },
+        () => write_map(finished, job, clip),
+      )
 
-    exit_code
+      return summarize(finished, written, has_store)
+    }
+
+    source.finish()
+    turn.end()
+    print_map(finished, job, clip, has_store)
   }
 }
 
 fn print_map(finished: Survey, job: Job, clip: Area?, has_store: Bool) -> u8 {
+  reports.print()
   disagreement = finished.terrain.disagreement
   if disagreement > 0 { warn_of_disagreement(disagreement, has_store) }
-
-  segment_count = write_map(finished, job, clip) catch e {
-    return io.report(exit_no_map, "contours: the output is incomplete: {e}")
-  }
-
-  reused: LogLine = if has_store { ", reused: {finished.reused_count}" } else { "" }
-  Log.line(
-    "contours: requests: {finished.request_count}{reused}, segments: {segment_count}, notes: {finished.notes.size}"
-  )
-  if finished.notes.any(note => note.reason.lacks_tile) { exit_tiles_missing } else { 0 }
+  summarize(finished, write_map(finished, job, clip), has_store)
 }
 
 fn warn_of_disagreement(centimetres: Int, has_store: Bool) {
@@ -196,8 +197,9 @@ fn warn_of_disagreement(centimetres: Int, has_store: Bool) {
   Log.line("contours: tiles disagree by up to {centimetres} cm, so contours may be false{advice}")
 }
 
-// Returns the number of segments.
-fn write_map(finished: Survey, job: Job, clip: Area?) -> Int {
+type Written = whole(segment_count: Int) | incomplete(io.Error)
+
+fn write_map(finished: Survey, job: Job, clip: Area?) -> Written {
   var unwritten = List<u8>()
   segment_count = geojson.write(finished, job.levels, clip, piece => {
     unwritten.extend(piece)
@@ -205,8 +207,25 @@ fn write_map(finished: Survey, job: Job, clip: Area?) -> Int {
       io.write_stdout(unwritten)
       unwritten.clear()
     }
-  })
+  }) catch e {
+    return :incomplete(e)
+  }
 
-  io.write_stdout(unwritten)
-  segment_count
+  io.write_stdout(unwritten) catch e { return :incomplete(e) }
+  :whole(segment_count)
+}
+
+// Returns the exit code.
+fn summarize(finished: Survey, written: Written, has_store: Bool) -> u8 {
+  reports.print()
+  segment_count = match written {
+    :whole(count) => count
+    :incomplete(e) => return io.report(exit_no_map, "contours: the output is incomplete: {e}")
+  }
+
+  reused: LogLine = if has_store { ", reused: {finished.reused_count}" } else { "" }
+  Log.line(
+    "contours: requests: {finished.request_count}{reused}, segments: {segment_count}, notes: {finished.notes.size}"
+  )
+  if finished.notes.any(note => note.reason.lacks_tile) { exit_tiles_missing } else { 0 }
 }

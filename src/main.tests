@@ -164,10 +164,9 @@ test "whatever fails, the limit holds, no tile is requested twice, and gaps are 
 }
 
 test "a run that's killed as it ends its turn doesn't shut out the next" {
-  faults = "error(Stdout.write_unbuffered, 1, failed(other)), crash(Disk.resize, 2)"
   with_archive(() => {
-    run = simulate(replay: faults, () => contours(strip))
-    expect run.exit_code == killed_by_simulation and run.stderr.contains("the output is incomplete")
+    run = simulate(replay: "crash(Disk.resize, 2)", () => contours(strip))
+    expect run == CommandResult { exit_code: killed_by_simulation }
     expect contours(strip).exit_code == 0 and Peers.arrivals.size == 12
   })
 }

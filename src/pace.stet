@@ -162,8 +162,10 @@ pub fn Pace.back_off(edit self, asked_for: Duration?) {
   @resumes_at = max(@resumes_at, Clock.monotonic() + pause)
 }
 
-// Waits until no request can still be on its way.
-pub fn Pace.wait_for_arrivals(self) { sleep(@all_arrived_by - Clock.monotonic()) }
+// Returns how much longer a request may be on its way.
+pub fn Pace.time_until_arrivals(self) -> Duration { @all_arrived_by - Clock.monotonic() }
+
+pub fn Pace.wait_for_arrivals(self) { sleep(@time_until_arrivals()) }
 
 pub fn sleep(time: Duration) {
   if time > 0s and tasks.sleep(time) is not :woke { fail Interrupted {} }

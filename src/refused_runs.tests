@@ -1,6 +1,6 @@
 // Whole runs in which the archive refuses tiles, against the fake archives of runs.tests.
-import server/scenarios { CommandResult, Peers }
-import ./runs { Archives, Refusal, result_of, slope_job, start_run, with_archives }
+import server/scenarios { CommandResult, Peers, wait }
+import ./runs { Archives, Refusal, result_of, short_job, slope_job, start_run, with_archives }
 
 with scenarios, Peers = Archives()
 
@@ -69,5 +69,34 @@ test "a run only gives up once five tiles in a row have failed, leaving aside ev
     if failed > 0 {
       expect_failures(run, failed, not_requested: 16 - requested.size)
     }
+  })
+}
+
+test "a failed tile is reported before the next one is requested" {
+  with_archives(() => {
+    Peers.set_limit(1, 5s)
+    Peers.refuse_next([Refusal { status: 403 }])
+    run = start_run(short_job)
+    wait(1s)
+    expect run.stderr().starts_with("contours: can't get the 80 m tile at 0, 0: ")
+    expect Peers.arrivals.size == 1 and result_of(run).stderr.lines().size == 2
+  })
+}
+
+test "while its last request may be late, a run prints its map, unless that needs a warning" {
+  disagrees = each(false, true)
+  with_archives(() => {
+    if disagrees { Peers.answer_with([:raised(1)]) }
+    Peers.refuse_next([none, none, none, none, none, Refusal { status: 500 }])
+    run = start_run(short_job)
+    expect run.wait_for_exit(29s) is none and run.stderr() == ""
+    early_map = run.stdout()
+
+    expect run.wait_for_exit(2s) == 3 and run.stdout().count("LineString") == 2
+    expect early_map == if disagrees { "" } else { run.stdout() }
+    lines = run.stderr().lines()
+    expect lines.size == if disagrees { 3 } else { 2 }
+    expect lines[0].contains("can't get the 20 m tile")
+      and lines[1].contains("disagree") == disagrees
   })
 }

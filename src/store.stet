@@ -8,6 +8,7 @@ import json { Json }
 import sha256
 import web
 import ./archive
+import ./reports { Reports }
 import ./survey { Store }
 import ./terrain { Readings }
 import ./tiles { Tile }
@@ -76,7 +77,7 @@ fn TileFolder.warn_of_damage(edit self, tile: Tile) {
 fn TileFolder.warn(edit self, problem: Problem, message: LogLine) {
   if @warned.has(problem) { return }
   @warned.add(problem)
-  Log.line(message)
+  Reports.add(message)
 }
 
 fn TileFolder.file_name(self, tile: Tile) -> Text { "{@archive_id}_{tile.x}_{tile.y}_{tile.size}" }

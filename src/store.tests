@@ -19,7 +19,7 @@ test "a saved tile is loaded as it was, and as no other tile" (first: List<Eleva
     expect Store.load(other_tile) == :missing and Store.load(Tile { ..tile, size: 40 }) == :missing
   }
 
-  expect Log.line never called
+  expect Reports.add never called
 }
 
 fn shares_tiles(a: Url, b: Url) -> Bool { archive_id(web.site(a)) == archive_id(web.site(b)) }
@@ -74,7 +74,7 @@ test "a damaged tile gets one warning, and can be saved afresh" {
     expect Store.load(tile) == :saved(slope)
   }
 
-  expect Log.line.calls.size == 1
+  expect Reports.add.calls.size == 1
 }
 
 test "tiles that can't be read get one warning in all" {
@@ -84,7 +84,7 @@ test "tiles that can't be read get one warning in all" {
     expect Store.load(tile) == :missing and Store.load(other_tile) == :missing
   }
 
-  expect Log.line.calls.size == 1
+  expect Reports.add.calls.size == 1
 }
 
 test "tiles that can't be saved get one warning in all, and later ones are still saved" {
@@ -96,7 +96,7 @@ test "tiles that can't be saved get one warning in all, and later ones are still
     expect Store.load(tile) == :missing and Store.load(other_tile) == :saved(slope)
   }
 
-  expect Log.line.calls.size == 1
+  expect Reports.add.calls.size == 1
 }
 
 test "a folder that can't be synced can still be read" {

@@ -14,6 +14,7 @@ import sha256
 import web
 import ./archive { longest_lateness, origin }
 import ./pace { sleep }
+import ./reports { Reports }
 
 // `file` is none if there's nowhere to keep track of turns.
 pub type Turn { file: io.File?, has_requests: Bool = false }
@@ -45,7 +46,7 @@ pub fn Turn.end(edit self) {
   file = @file.take() else return
   if not @has_requests { return }
   set_mark(file, false) catch e {
-    Log.line("contours: can't keep track of turns, so the next run may wait needlessly: {e}")
+    Reports.add("contours: can't keep track of turns, so the next run may wait needlessly: {e}")
   }
 }
 
