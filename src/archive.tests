@@ -140,6 +140,11 @@ test "each kind of refusal has its pause, whether or not its body arrives" {
     (504, "", 30_000),
     (599, "", 30_000),
     (503, "", 40_000),
+    (503, "retry-after: soon\r\n", 40_000),
+    (503, "retry-after: 0\r\n", 30_000),
+    (503, "retry-after: 1\r\n", 30_000),
+    (503, "retry-after: Thu, 01 Jan 1970 00:00:00 GMT\r\n", 30_000),
+    (503, "retry-after: 35\r\n", 35_000),
     (503, retry_after, 90_000),
   )
   reply = refusal(status, headers, breaks_off: each(false, true))

@@ -34,9 +34,13 @@ pub type Answer =
   | bumped(point: u8, by: i8)  // adds to just one, if the tile has a point with that number
   | blank                      // gives null for every point
 
-pub data Refusal { status: Int }
+// `retry_after` is in seconds.
+pub data Refusal { status: Int, retry_after: Int? = none }
 
-fn Refusal.response(self) -> FakeResponse { FakeResponse { status: @status } }
+fn Refusal.response(self) -> FakeResponse {
+  seconds = @retry_after else return FakeResponse { status: @status }
+  FakeResponse { status: @status, headers: [("retry-after", "{seconds}")] }
+}
 
 // Each archive states the same limit, and counts its own requests. None of them enforces it.
 pub shared type Archives {
