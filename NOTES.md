@@ -50,9 +50,10 @@
   in the summary. Only a tile's last try is reported. Asking for the limit is tried just once.
 - Each request counts for a thousandth longer than the stated window, plus up to 2 ms, in case the
   archive's clock is slow.
-- After a 429 or a 503, the tool pauses for a whole window, or for Retry-After if that's longer, up
-  to a day. It does so even if the rest of that reply breaks off. A date in Retry-After is read by
-  this machine's clock.
+- A Retry-After counts for a day at most, and even if the rest of that reply breaks off. A date in it
+  is read by this machine's clock, and one that's past is a Retry-After of 0.
+- A wait is announced to the nearest second. If the limit is still used up when a pause ends, that's
+  one wait, which is put down to the limit. The pauses between tries to connect aren't announced.
 - If a request was sent and got a 5xx or no reply, the tool pauses for 30 s, in case it's still on its
   way. If that was the last request, it prints the map during that pause, and keeps its turn until
   the end of it, so that the next run's `used` includes the request. What's left to say on standard

@@ -158,9 +158,17 @@ fn HttpArchive.try_request(edit self, tile: Tile) -> web.SendResult {
     every web.Client.send(_, _, _) returned reply { is_settled(reply) or allowed >= 30s }
   }
 
-  // An archive that says it's overloaded is left alone.
+  // An archive that says it's overloaded is left alone. Only a 503 that says for how long can make
+  // that less than a window.
   claim after web.Client.send(_, _, _) returned reply {
-    if reply.status() is some(429 | 503) { Pace.back_off called }
+    if reply.status() is some(429 | 503) {
+      last retry_after returned asked_for
+        and if reply.status() is some(503) and asked_for is some(time) {
+          Pace.pause(time: time) called and Pace.back_off never called
+        } else {
+          Pace.back_off(asked_for: asked_for) called
+        }
+    }
   }
 
   @pace.wait_for_room()
@@ -168,7 +176,12 @@ fn HttpArchive.try_request(edit self, tile: Tile) -> web.SendResult {
   if outcome is :not_sent(_) { return outcome }
 
   @pace.count_request(lateness: if may_still_arrive(outcome) { longest_lateness } else { 0s })
-  if outcome.status() is some(429 | 503) { @pace.back_off(retry_after(outcome)) }
+  match (outcome.status(), retry_after(outcome)) {
+    (some(503), some(time)) => @pace.pause(time, :retry_after)
+    (some(429 | 503), asked_for) => @pace.back_off(asked_for)
+    else => {}
+  }
+
   outcome
 }
 

@@ -8,7 +8,7 @@ import server/scenarios {
 with scenarios
 
 // The ground rises 10 cm for each metre to the east, and tiles south of y = -1000 weren't surveyed.
-// The limit is two tiles in ten seconds.
+// The limit is two tiles in nine seconds, so a wait for it isn't announced.
 shared type SlopeArchive {
   tiles: List<Text> = [],
   arrivals: List<MonotonicTime> = [],
@@ -16,7 +16,7 @@ shared type SlopeArchive {
 }
 
 fn SlopeArchive.used(self, now: MonotonicTime) -> Int {
-  @arrivals.count(time => 0s <= now - time <= 10s)
+  @arrivals.count(time => 0s <= now - time <= 9s)
 }
 
 fn SlopeArchive.hold_up(edit self, request_number: Int) { @held_up = request_number }
@@ -27,7 +27,7 @@ SlopeArchive is Peers {
     used = @used(now)
     if request.route == ["GET", "limit"] {
       @tiles.clear()  // A new run may ask for the same tiles.
-      return FakeResponse { body: "\{\"requests\":2,\"window_ms\":10000,\"used\":{used}\}" }
+      return FakeResponse { body: "\{\"requests\":2,\"window_ms\":9000,\"used\":{used}\}" }
     }
 
     expect request.route == ["GET", "tile"]

@@ -14,10 +14,21 @@ type WindowMs = Int where 1 <= it <= 365 * 24 * 3_600_000
 // The archive allows `requests` in any `window_ms`, and has counted `used` in the latest one.
 pub data StatedLimit is Json { requests: Requests, window_ms: WindowMs, used: Size }
 
+// Why a run has to wait.
+pub table Cause | verb: LogLine | explanation: LogLine {
+  full_window   | "waiting"     | "the archive's limit is used up"
+  late_request  | "pausing"     | "a failed request may still be on its way"
+  overload      | "pausing"     | "the archive is overloaded"
+  retry_after   | "pausing"     | "the archive sent a Retry-After"
+}
+
+const longest_silent_wait = 10s
+
 pub type Pace {
   limit: WindowLimit,
   window: Window,
   pub readonly resumes_at: MonotonicTime,
+  pause_cause: Cause = :late_request,  // What put off `resumes_at` last.
   all_arrived_by: MonotonicTime,
   pub readonly history: ProofOnly<History>,
   // When room was last found, until it's used.
@@ -105,6 +116,7 @@ pub fn Pace.wait_for_room(edit self) {
       and time >= old @resumes_at
   }
 
+  @explain_wait_for_room()
   loop {
     now = Clock.monotonic()
     if now < @resumes_at {
@@ -116,6 +128,25 @@ pub fn Pace.wait_for_room(edit self) {
       return
     }
   }
+}
+
+// The window may still be full when a pause ends. That's one wait, and gets one message.
+fn Pace.explain_wait_for_room(self) {
+  now = Clock.monotonic()
+  pause_ends = max(now, @resumes_at)
+  if @window.remaining(@limit, pause_ends) == 0 {
+    explain_wait(pause_ends - now + @window.time_until_refill(@limit, pause_ends), :full_window)
+  } else {
+    explain_wait(pause_ends - now, @pause_cause)
+  }
+}
+
+pub fn explain_wait(time: Duration, cause: Cause) {
+  claim (time > 10s) == Log.line called
+
+  if time <= longest_silent_wait { return }
+  rounded = (time + 500ms).round_down(1s)
+  Log.line("contours: {cause.verb} {rounded}, because {cause.explanation}")
 }
 
 // Counts a request that has just ended. If it may still be on its way to the archive, `lateness`
@@ -145,7 +176,7 @@ pub fn Pace.count_request(edit self, lateness: Duration = 0s) {
   // This is the heart of the proof: a request that found room can't overfill any window.
   proof one_more_fits(@history, earliest, latest)
 
-  @resumes_at = max(@resumes_at, arrived_by)
+  if arrived_by > @resumes_at { (@resumes_at, @pause_cause) = (arrived_by, :late_request) }
   @all_arrived_by = max(@all_arrived_by, arrived_by)
   @history = proof_only(@history.plus(earliest, latest))
   @cleared_at = proof_only(none)
@@ -158,8 +189,20 @@ pub fn Pace.back_off(edit self, asked_for: Duration?) {
     and @resumes_at >= time + Duration.from_ms(@history.stated.window_ms)
     and @resumes_at >= time + (asked_for else 0s)
 
-  pause = max(@limit.per, asked_for else 0s)
-  @resumes_at = max(@resumes_at, Clock.monotonic() + pause)
+  if asked_for is some(time) and time > @limit.per {
+    @pause(time, :retry_after)
+  } else {
+    @pause(@limit.per, :overload)
+  }
+}
+
+// Holds up the next request for this long, unless it's already held up for longer.
+pub fn Pace.pause(edit self, time: Duration, cause: Cause) {
+  claim @history == old @history
+  claim last Clock.monotonic returned now and @resumes_at == max(old @resumes_at, now + time)
+
+  ends_at = Clock.monotonic() + time
+  if ends_at > @resumes_at { (@resumes_at, @pause_cause) = (ends_at, cause) }
 }
 
 // Returns how much longer a request may be on its way.

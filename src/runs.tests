@@ -231,9 +231,11 @@ test "a run waits for its turn however long that takes, and says so just once" {
   with_archives(() => {
     Peers.set_limit(10, 50s)
     runs = List.filled_by(2, _ => start_run(slope_job))
+    for_room = "contours: waiting 50s, because the archive's limit is used up\n"
+    for_turn = "contours: waiting for another run to finish with this archive\n"
     summary = "contours: requests: 40, segments: 320, notes: 0\n"
     expect runs.map(run => result_of(run).stderr).sorted()
-      == [summary, "contours: waiting for another run to finish with this archive\n" + summary]
+      == [for_room.repeat(3) + summary, for_turn + for_room.repeat(4) + summary]
   })
 }
 
