@@ -1,0 +1,102 @@
+// Whole runs that follow one which got a Retry-After, against the fake archives of runs.tests.
+import unix
+import server/scenarios { Peers, becomes_true, checkpoint, move_clock, wait }
+import ./runs {
+  Archives, Refusal, expect_whole_map, result_of, short_job, slope_job, start_run, with_archives,
+}
+
+with scenarios, Peers = Archives()
+
+fn waiting(seconds: Int) -> Text {
+  "contours: waiting {seconds}s, because the archive sent an earlier run a Retry-After\n"
+}
+
+// Runs a job whose only request gets a 429.
+fn be_refused(retry_after: Int) {
+  Peers.refuse_next([Refusal { status: 429, retry_after }])
+  expect start_run("{short_job} --max-requests 1").wait_for_exit(1s) == 3
+}
+
+// Starts a run, and checks that it waits this long and no longer before it asks for the limit.
+fn expect_next_run_to_wait(seconds: Int) -> Text {
+  since = checkpoint()
+  run = start_run(short_job)
+  wait(1s * seconds - 500ms)
+  expect since.outgoing_calls("GET") == []
+  said = run.stderr()
+  expect run.wait_for_exit(1s) == 0
+  said
+}
+
+test "the next run waits out a Retry-After, unless it has nothing to request from that archive" {
+  with_archives(() => {
+    Peers.set_limit(1000, 500ms)
+    Peers.refuse_next(List.filled_by(40, i => if i == 39 {
+      Refusal { status: 429, retry_after: 15 }
+    } else {
+      none
+    }))
+
+    expect start_run(slope_job).wait_for_exit(1s) == 3
+
+    second = start_run(slope_job)
+    expect start_run("{slope_job} --max-requests 0").wait_for_exit(100ms) == 3
+    expect start_run(slope_job, archive: "other").wait_for_exit(1s) == 0
+    expect second.stderr() == waiting(15)
+
+    since = checkpoint()
+    wait(Peers.arrivals[39].at + 15s - Clock.monotonic())
+    expect since.outgoing_calls("GET") == [] and Peers.tiles_at("archive").size == 40
+    expect second.wait_for_exit(1s) == 0
+    expect_whole_map(result_of(second))
+    expect start_run(slope_job).wait_for_exit(1s) == 0
+  })
+}
+
+test "only what's left of a Retry-After is waited out, and a day at most" {
+  (retry_after, passed, left) = each((60, 20s, 40), (999_999, 23h, 3600))
+  with_archives(() => {
+    be_refused(retry_after)
+    wait(passed)
+    expect expect_next_run_to_wait(left) == waiting(left)
+  })
+}
+
+test "a stopped run's Retry-After is waited out together with its last request" {
+  signal = each(unix.SignalKind.int, :kill)
+  (retry_after, longest) = each((15, 30), (45, 45))
+  status = each(429, 503)
+  with_archives(() => {
+    Peers.refuse_next([Refusal { status, retry_after }])
+    first = start_run(short_job)
+    wait(200ms)
+    first.signal(signal)
+
+    said = expect_next_run_to_wait(longest)
+    expect said.starts_with(waiting(retry_after)) and said.contains("an earlier run was stopped")
+  })
+}
+
+test "with the date set back, runs wait as long as the archive asked, and just once in all" {
+  with_archives(() => {
+    be_refused(100)
+    move_clock(-24h * 365)
+    stopped = start_run(short_job)
+    wait(60s)
+    expect stopped.stderr() == waiting(100)
+    stopped.signal(:int)
+
+    expect expect_next_run_to_wait(40).starts_with(waiting(40))
+    move_clock(-1h)
+    expect start_run(short_job).wait_for_exit(1s) == 0
+  })
+}
+
+test "a Retry-After that its own run has waited out is over, whatever the date" {
+  with_archives(() => {
+    Peers.refuse_next([Refusal { status: 429, retry_after: 60 }])
+    expect result_of(start_run(short_job)).exit_code == 3
+    move_clock(-1h)
+    expect start_run(short_job).wait_for_exit(1s) == 0
+  })
+}
