@@ -1,8 +1,9 @@
 // Whole runs that follow one which got a Retry-After, against the fake archives of runs.tests.
 import unix
-import server/scenarios { Peers, becomes_true, checkpoint, move_clock, wait }
+import server/scenarios { Peers, becomes_true, checkpoint, move_clock, power_loss, wait }
 import ./runs {
-  Archives, Refusal, expect_whole_map, result_of, short_job, slope_job, start_run, with_archives,
+  Archives, Digit, Ending, Refusal, expect_whole_map, result_of, short_job, slope_job, start_run,
+  with_archives,
 }
 
 with scenarios, Peers = Archives()
@@ -98,5 +99,65 @@ test "a Retry-After that its own run has waited out is over, whatever the date" 
     expect result_of(start_run(short_job)).exit_code == 3
     move_clock(-1h)
     expect start_run(short_job).wait_for_exit(1s) == 0
+  })
+}
+
+type Target = limit | first_tile | last_tile
+
+// A run that asks for the limit and two tiles, and is refused one of them. The run may then be
+// stopped or left to overlap the next, and the date may be set back. Times are in tens of seconds.
+data Attempt {
+  refused: Target,
+  is_503: Bool,
+  retry_after: Digit,
+  lasts: Digit,
+  ending: Ending,
+  date_set_back: Digit,
+}
+
+type Attempts = List<Attempt> where it.size <= 3
+
+test "however runs overlap or stop, nothing is sent during a Retry-After, and it then ends" (
+  attempts: Attempts,
+) {
+  with_archives(() => {
+    runs = attempts.map(attempt => {
+      refusal = Refusal {
+        status: if attempt.is_503 { 503 } else { 429 },
+        retry_after: 10 * attempt.retry_after,
+      }
+
+      match attempt.refused {
+        :limit => Peers.refuse_limit(refusal)
+        :first_tile => Peers.refuse_next([refusal])
+        :last_tile => Peers.refuse_next([none, refusal])
+      }
+
+      run = start_run("{short_job} --max-requests 2")
+      wait(10s * attempt.lasts + 1.7s)
+      match attempt.ending {
+        :interrupted => run.signal(:int)
+        :killed => run.signal(:kill)
+        :power_cut => power_loss()
+        :left_running => {}
+      }
+
+      move_clock(-10s * attempt.date_set_back)
+      run
+    })
+
+    for run in runs { _ = result_of(run) }
+    Peers.refuse_limit(none)
+    Peers.refuse_next([])
+
+    // The date can add to a wait, up to the length that the archive asked for.
+    longest = 10s * (attempts.map(attempt => attempt.retry_after).max() else 0)
+    left = Peers.closed_until - Clock.monotonic() + 10s * attempts.sum(each => each.date_set_back)
+    for_stop = if attempts.all(attempt => attempt.ending is :left_running) { 0s } else { 30s }
+    expect start_run(short_job).wait_for_exit(max(min(left, longest), for_stop) + 2s) == 0
+    expect Peers.unwelcome_count == 0
+
+    move_clock(-1h)
+    expect start_run(short_job).wait_for_exit(2s) == 0
   })
 }

@@ -37,11 +37,6 @@ pub type Answer =
 // `retry_after` is in seconds.
 pub data Refusal { status: Int, retry_after: Int? = none }
 
-fn Refusal.response(self) -> FakeResponse {
-  seconds = @retry_after else return FakeResponse { status: @status }
-  FakeResponse { status: @status, headers: [("retry-after", "{seconds}")] }
-}
-
 // Each archive states the same limit, and counts its own requests. None of them enforces it.
 pub shared type Archives {
   ground: Ground = :slope,
@@ -54,6 +49,19 @@ pub shared type Archives {
   answers: List<Answer> = [],
   refusals: List<Refusal?> = [],
   sea: Refusal? = none,
+  limit_refusal: Refusal? = none,
+  // When the latest Retry-After ends, and how many requests of any kind have come during one.
+  pub closed_until: MonotonicTime = MonotonicTime.distant_past(),
+  pub unwelcome_count: Int = 0,
+}
+
+// The next request for the limit gets this refusal.
+pub fn Archives.refuse_limit(edit self, refusal: Refusal?) { @limit_refusal = refusal }
+
+fn Archives.send_refusal(edit self, refusal: Refusal) -> FakeResponse {
+  seconds = refusal.retry_after else return FakeResponse { status: refusal.status }
+  if refusal.status is 429 | 503 { @closed_until = Clock.monotonic() + 1s * seconds }
+  FakeResponse { status: refusal.status, headers: [("retry-after", "{seconds}")] }
 }
 
 // The next requests for tiles get these refusals, or for a none, their tile.
@@ -86,7 +94,9 @@ pub fn Archives.tiles_at(self, archive: Str) -> List<Tile> {
 pub Archives is Peers {
   fn respond(edit self, request: PeerRequest) -> FakeResponse {
     now = Clock.monotonic()
+    if now < @closed_until { @unwelcome_count += 1 }
     if request.route.last() == "limit" {
+      if @limit_refusal.take() is some(refusal) { return @send_refusal(refusal) }
       limit = json.object().put("requests", @requests).put("window_ms", @window.ms())
       return FakeResponse { body: limit.put("used", @used(request.peer, now)).finish() }
     }
@@ -96,9 +106,9 @@ pub Archives is Peers {
     delay = replace(edit @next_delay, 0s)
     @arrivals.push(Arrival { archive: request.peer, tile, at: now + delay })
     if @refused == tile { return FakeResponse { status: 404 } }
-    if tile.y < 160 and @sea is some(refusal) { return refusal.response() }
+    if tile.y < 160 and @sea is some(refusal) { return @send_refusal(refusal) }
     if not @refusals.is_empty() and @refusals.remove(0) is some(refusal) {
-      return refusal.response()
+      return @send_refusal(refusal)
     }
 
     answer = if @answers.is_empty() { Answer.raised(0) } else { @answers.remove(0) }
