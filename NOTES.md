@@ -27,6 +27,7 @@
 15. `--clip` never changes which tiles are requested.
 16. A map that's drawn from tiles that disagree always comes with a warning.
 17. Once a run has dealt with its last tile, its unread output never holds up another run.
+18. My runs that take turns send an archive nothing while its Retry-After lasts, up to a day.
 
 ## Other rules
 - The coarse tiles start at the area's south-west corner. Their size is the smallest size, doubled
@@ -52,6 +53,11 @@
   archive's clock is slow.
 - A Retry-After counts for a day at most, and even if the rest of that reply breaks off. A date in it
   is read by this machine's clock, and one that's past is a Retry-After of 0.
+- Only a 429's or a 503's Retry-After carries over to later runs, including one in the reply for the
+  limit. The rest of a pause, such as a 429's whole window, ends with its run.
+- A run keeps its turn while it waits out an earlier run's Retry-After. Any wait for a stopped run goes
+  on at the same time, and isn't added to it.
+- If a Retry-After can't be saved, or its file can't be read or is damaged, the run warns and goes on.
 - A wait is announced to the nearest second. If the limit is still used up when a pause ends, that's
   one wait, which is put down to the limit. The pauses between tries to connect aren't announced.
 - If a request was sent and got a 5xx or no reply, the tool pauses for 30 s, in case it's still on its

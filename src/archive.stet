@@ -1,6 +1,7 @@
 // The survey archive's HTTP interface, which README.md describes.
 import json { Json }
 import web
+import ./embargo { Embargo, longest_retry_after }
 import ./pace { Pace, StatedLimit, sleep }
 import ./reports { Reports }
 import ./survey { Archive }
@@ -13,11 +14,18 @@ const pauses_between_tries = [1s, 2s, 4s, 8s, 16s]
 // `truncate_body` keeps the Retry-After of a refusal whose body breaks off.
 const tile_request = web.Request { truncate_body: true }
 
+const limit_request = web.Request {
+  headers: [("accept", "application/json")],
+  truncate_body: true,
+  allow_close_delimited: true,
+  decompress: true,
+}
+
 // How long a request is assumed to be able to linger in the network, or behind a gateway, after
 // we've stopped waiting for it.
 pub const longest_lateness = 30s
 
-pub type HttpArchive { api: web.Client, pace: Pace }
+pub type HttpArchive { api: web.Client, pace: Pace, embargo: Embargo }
   // The client would send a GET again by itself if it had a `retry`, or if a reused connection
   // closed. Either would request a tile twice, and without counting it.
   claim @api.retry is none and never_reuses_connections(@api.network)
@@ -40,15 +48,20 @@ pub fn origin(site: web.Site) -> Text {
   "{scheme}://{host}:{address.port}"
 }
 
-// Asks the archive for its limit.
-pub fn connect(site: web.Site) -> HttpArchive {
+// Waits out the embargo, and asks the archive for its limit.
+pub fn connect(site: web.Site, take embargo: Embargo) -> HttpArchive {
   claim web.Http.send.calls.size <= 1
   claim if succeeds {
-    last web.Client.get_json<StatedLimit> returned stated and result.pace.history.stated == stated
+    last web.Response.parse_json<StatedLimit> returned stated
+      and result.pace.history.stated == stated
   }
 
+  claim never uses web.Http except [send]
+
   api = web.Client { site, timeout, network: web.Network { reuse: :never } }
-  HttpArchive { api, pace: Pace(api.get_json<StatedLimit>("/limit")) }
+  outcome = send(api, "/limit", limit_request, edit embargo)
+  stated = outcome.require_success(limit_request).parse_json<StatedLimit>()
+  HttpArchive { api, pace: Pace(stated), embargo }
 }
 
 pub HttpArchive is Archive {
@@ -137,7 +150,7 @@ fn HttpArchive.try_request(edit self, tile: Tile) -> web.SendResult {
     if reply is not :not_sent(_) { Pace.count_request called }
   }
 
-  claim never uses web.Http except [web.Client.send]
+  claim never uses web.Http except [send]
 
   // Only a try that was sent adds to the history.
   claim (succeeds and result is not :not_sent(_))
@@ -172,7 +185,7 @@ fn HttpArchive.try_request(edit self, tile: Tile) -> web.SendResult {
   }
 
   @pace.wait_for_room()
-  outcome = @api.send("/tile?x={tile.x}&y={tile.y}&size={tile.size}", tile_request)
+  outcome = send(@api, "/tile?x={tile.x}&y={tile.y}&size={tile.size}", tile_request, edit @embargo)
   if outcome is :not_sent(_) { return outcome }
 
   @pace.count_request(lateness: if may_still_arrive(outcome) { longest_lateness } else { 0s })
@@ -185,9 +198,32 @@ fn HttpArchive.try_request(edit self, tile: Tile) -> web.SendResult {
   outcome
 }
 
+// Every request goes through here, whatever it's for.
+fn send(api: web.Client, path: Url, request: web.Request, edit embargo: Embargo) -> web.SendResult {
+  claim web.Client.send.calls.size <= 1
+  claim never uses web.Http except [web.Client.send]
+
+  // Nothing is sent during an embargo, and the Retry-After of each 429 or 503 begins one.
+  claim before web.Client.send(_, _, _) { Embargo.wait_out returned _ }
+  claim after web.Client.send(_, _, _) returned reply {
+    if reply.status() is some(429 | 503) {
+      last retry_after(reply) returned asked_for
+        and if asked_for is some(time) { Embargo.begin(lasts: time) called }
+    }
+  }
+
+  embargo.wait_out()
+  outcome = api.send(path, request)
+  if outcome.status() is some(429 | 503) and retry_after(outcome) is some(time) {
+    embargo.begin(time)
+  }
+
+  outcome
+}
+
 fn retry_after(outcome: web.SendResult) -> Duration? {
   :response(response) = outcome else return none
-  response.retry_after(Clock.now())
+  response.retry_after(Clock.now(), longest_retry_after)
 }
 
 // Says that the request was never sent, or that the archive itself has answered it.

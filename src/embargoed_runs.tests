@@ -1,6 +1,9 @@
 // Whole runs that follow one which got a Retry-After, against the fake archives of runs.tests.
+import file_details
 import unix
-import server/scenarios { Peers, becomes_true, checkpoint, move_clock, power_loss, wait }
+import server/scenarios {
+  Peers, becomes_true, checkpoint, main_host, move_clock, power_loss, wait, write_file,
+}
 import ./runs {
   Archives, Digit, Ending, Refusal, expect_whole_map, result_of, short_job, slope_job, start_run,
   with_archives,
@@ -99,6 +102,50 @@ test "a Retry-After that its own run has waited out is over, whatever the date" 
     expect result_of(start_run(short_job)).exit_code == 3
     move_clock(-1h)
     expect start_run(short_job).wait_for_exit(1s) == 0
+  })
+}
+
+test "a Retry-After in the reply for the limit is waited out too" {
+  with_archives(() => {
+    Peers.refuse_limit(Refusal { status: each(429, 503), retry_after: 20 })
+    expect start_run(short_job).wait_for_exit(100ms) == 1
+    expect expect_next_run_to_wait(20) == waiting(20)
+  })
+}
+
+test "other replies don't hold up the next run" {
+  (status, retry_after) = each<(Int, Int?)>((429, none), (429, 0), (403, 60), (404, 60))
+  with_archives(() => {
+    Peers.refuse_next([Refusal { status, retry_after }])
+    expect start_run("{short_job} --max-requests 1").wait_for_exit(1s) == 3
+    expect start_run(short_job).wait_for_exit(1s) == 0
+  })
+}
+
+test "a damaged record of a Retry-After gets one warning" {
+  with_archives(() => {
+    be_refused(60)
+    paths = main_host().edit_disk(disk => disk.files.keys())
+    write_file(
+      paths.first_where(path => path.ends_with(".retry-after")) else panic("it's saved"),
+      "?",
+    )
+
+    run = result_of(start_run(short_job))
+    expect run.exit_code == 0 and run.stderr.contains("this run may ignore a Retry-After")
+    expect result_of(start_run(short_job)).stderr.lines().size == 1
+  })
+}
+
+test "a run that can't save a Retry-After warns, and still keeps to it" {
+  with_archives(() => {
+    expect result_of(start_run(short_job)).exit_code == 0
+    main_host().run_function(() => file_details.chmod("/home/ann/.local/state/contours", 0o500))
+    Peers.refuse_next([Refusal { status: 429, retry_after: 60 }])
+
+    run = result_of(start_run(short_job))
+    expect run.exit_code == 3 and run.stderr.contains("the next run may ignore a Retry-After")
+    expect Peers.unwelcome_count == 0
   })
 }
 

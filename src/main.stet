@@ -78,14 +78,15 @@ fn main() -> u8 {
   // A run with no tile to request doesn't wait for a turn or a stopped run, or ask for the limit.
   claim before turns.wait_for_turn(_) { last Progress.advance returned some(_) }
   claim before Turn.begin_requests(_) { last Progress.advance returned some(_) }
-  claim before archive.connect(_) { last Progress.advance returned some(_) }
+  claim before Turn.embargo(_) { last Progress.advance returned some(_) }
+  claim before archive.connect(_, _) { last Progress.advance returned some(_) }
 
   // Nothing is sent before the run's turn or after it. The turn lasts until every request has
   // arrived, and it's ended however the run goes.
   claim turns.wait_for_turn.calls.size <= 1
-  claim before archive.connect(address) { turns.wait_for_turn(address) returned _ }
+  claim before archive.connect(address, _) { turns.wait_for_turn(address) returned _ }
   claim before Turn.begin_requests(_) { turns.wait_for_turn returned _ }
-  claim before archive.connect(_) { Turn.begin_requests returned _ and Turn.end never called }
+  claim before archive.connect(_, _) { Turn.begin_requests returned _ and Turn.end never called }
   claim before Progress.fetch_rest(_) { Turn.end never called }
   claim before Turn.end(_) {
     Progress.fetch_rest never called or archive.HttpArchive.finish returned _
@@ -100,6 +101,10 @@ fn main() -> u8 {
   }
 
   claim never uses Stderr except [cli.read, cli.report]
+
+  // An earlier run's Retry-After is looked for in each turn that has requests.
+  claim before Turn.embargo(_) { turns.wait_for_turn returned _ and Turn.end never called }
+  claim before archive.connect(_, _) { Turn.embargo returned _ }
 
   // A stopped run's mark is only read under the lock, since it's also there during another's turn.
   claim before turns.wait_out_stopped_run(_) { io.File.lock returned _ }
@@ -153,8 +158,10 @@ fn main() -> u8 {
       return print_map(progress.finish(), job, clip, has_store)
     }
 
+    // The embargo is read first, so that it runs down during any wait for a stopped run.
+    embargo = turn.embargo()
     turn.begin_requests()
-    var source = archive.connect(site) catch e {
+    var source = archive.connect(site, embargo) catch e {
       turn.end()
       reports.print()
       return io.report(exit_no_map, "contours: can't get the archive's limit: {e}")

@@ -1,5 +1,6 @@
 // These tests run the real main against a fake archive, on a simulated network and clock.
 import json
+import sim
 import server/scenarios {
   CommandResult, FakeResponse, PeerRequest, Peers, peer_address, run_command, set_peer,
   start_command, wait, write_file,
@@ -37,6 +38,7 @@ SlopeArchive is Peers {
     is_held_up = @held_up == @arrivals.size
     @arrivals.push(if is_held_up { now + 25s } else { now })
     if is_held_up { return FakeResponse { status: 504 } }
+    if sim.should_fail("tile", "not_found") { return FakeResponse { status: 404 } }
 
     elevations: List<Int?> =
       List.filled_by(121, i => if y < -1000 { none } else { x * 10 + i % 11 * size })

@@ -15,11 +15,12 @@ type WindowMs = Int where 1 <= it <= 365 * 24 * 3_600_000
 pub data StatedLimit is Json { requests: Requests, window_ms: WindowMs, used: Size }
 
 // Why a run has to wait.
-pub table Cause | verb: LogLine | explanation: LogLine {
-  full_window   | "waiting"     | "the archive's limit is used up"
-  late_request  | "pausing"     | "a failed request may still be on its way"
-  overload      | "pausing"     | "the archive is overloaded"
-  retry_after   | "pausing"     | "the archive sent a Retry-After"
+pub table Cause       | verb: LogLine | explanation: LogLine {
+  full_window         | "waiting"     | "the archive's limit is used up"
+  late_request        | "pausing"     | "a failed request may still be on its way"
+  overload            | "pausing"     | "the archive is overloaded"
+  retry_after         | "pausing"     | "the archive sent a Retry-After"
+  earlier_retry_after | "waiting"     | "the archive sent an earlier run a Retry-After"
 }
 
 const longest_silent_wait = 10s

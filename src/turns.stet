@@ -13,22 +13,24 @@ import settings
 import sha256
 import web
 import ./archive { longest_lateness, origin }
+import ./embargo { Embargo }
 import ./pace { sleep }
 import ./reports { Reports }
 
-// `file` is none if there's nowhere to keep track of turns.
-pub type Turn { file: io.File?, has_requests: Bool = false }
+// `file` and `embargo_path` are none if there's nowhere to keep track of turns.
+pub type Turn { file: io.File?, embargo_path: Path? = none, has_requests: Bool = false }
 
 pub fn wait_for_turn(site: web.Site) -> Turn {
   claim if result.file is not none { io.File.lock returned _ }
 
-  file = lock_file_for(site) catch e {
+  lock_turn(site) catch e {
     warn_of_no_turns("{e}")
-    return Turn { file: none }
+    Turn { file: none }
   }
-
-  Turn { file }
 }
+
+// Returns what's left of any Retry-After that an earlier run got.
+pub fn Turn.embargo(self) -> Embargo { Embargo(@embargo_path) }
 
 // Call this before contacting the archive.
 pub fn Turn.begin_requests(edit self) {
@@ -80,7 +82,7 @@ fn set_mark(file: io.File, is_in_use: Bool) {
   file.sync()
 }
 
-fn lock_file_for(site: web.Site) -> io.File {
+fn lock_turn(site: web.Site) -> Turn {
   // HOME comes first because a user's shells and scheduled jobs agree on it, and not on the others.
   folder = settings.path("HOME/.local/state/contours")
     else settings.path("XDG_STATE_HOME/contours")
@@ -96,7 +98,7 @@ fn lock_file_for(site: web.Site) -> io.File {
     while not try_lock(file, 1m) {}
   }
 
-  file
+  Turn { file, embargo_path: "{folder}/{file_name(site)}.retry-after" }
 }
 
 fn try_lock(file: io.File, wait: Duration) -> Bool {
