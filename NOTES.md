@@ -1,11 +1,5 @@
 # Notes
 
-## Open questions
-- With `--clip`, may a segment that crosses the border be cut there? Its new end would be inside a
-  triangle, which rule 5 and SPEC.md forbid, and the ticket didn't lift that rule. So it's left out, and
-  a contour may stop short of the north or east side by less than one cell. Cutting would close that
-  gap between sheets, if rule 5 also let a segment end on the area's side.
-
 ## Rules that must always hold
 1. No window of time sees more of my requests than the archive's stated limit, even when my runs
    overlap or I stop one.
@@ -31,7 +25,7 @@
 
 ## Other rules
 - The coarse tiles start at the area's south-west corner. Their size is the smallest size, doubled
-  until four of them span the longer side. A hill that falls between their points isn't found.
+  until four of them span the longer side.
 - Refining asks only for those quarters of a tile that the edge crosses. An edge on the border
   between two tiles refines both.
 - Without `--clip`, segments may pass the area's north and east sides by less than one cell.
