@@ -97,7 +97,10 @@ fn main() -> u8 {
   // Standard error blocks the whole run while nobody is reading it. So once every tile has been
   // dealt with, nothing is written there until the turn has ended.
   claim before Log.line(_) {
-    if Progress.fetch_rest returned _ { Turn.end returned _ }
+    if Progress.fetch_rest returned _
+        or (turns.wait_for_turn returned _ and last Progress.advance returned none) {
+      Turn.end returned _
+    }
   }
 
   claim never uses Stderr except [cli.read, cli.report]

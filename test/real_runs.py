@@ -13,7 +13,7 @@ import time
 
 sys.dont_write_bytecode = True
 sys.path.insert(0, str(pathlib.Path(__file__).resolve().parent.parent / "demo"))
-from archive import Archive
+from archive import Archive, Handler
 
 os.environ["HOME"] = os.getcwd()
 signal.signal(signal.SIGINT, signal.default_int_handler)  # If it were ignored, the runs would ignore it too.
@@ -92,6 +92,30 @@ def a_run_waits_after_one_that_was_stopped(stop):
         assert finish(start(archive)) == (out, "contours: requests: 40, segments: 320, notes: 0\n")
 
 
+def a_retry_after_is_kept_to_by_the_next_run():
+    """The fakes in src/embargoed_runs.tests try the rest. This checks a real folder and a real clock."""
+    replied_at = []
+
+    class RefusingHandler(Handler):
+        def send_response(self, status):
+            replied_at.append(time.monotonic())
+            is_last_tile = len(replied_at) == 1 + 40
+            super().send_response(429 if is_last_tile else status)
+            if is_last_tile:
+                self.send_header("Retry-After", "25")
+
+    with slope_archive(1000, 500) as archive:
+        archive.RequestHandlerClass = RefusingHandler
+        first = start(archive)
+        first.communicate(timeout=20)
+        assert first.returncode == 3
+
+        out, err = finish(start(archive))
+        assert 25 <= replied_at[41] - replied_at[40] < 30
+        assert out.count("LineString") == 320 and "sent an earlier run a Retry-After" in err
+        assert finish(start(archive)) == (out, "contours: requests: 40, segments: 320, notes: 0\n")
+
+
 def a_short_outage_costs_no_tiles():
     def slope(x, y):
         if len(before.tiles) == 15:
@@ -117,4 +141,6 @@ runs_in_different_folders_take_turns()
 a_map_that_nobody_reads_yet_does_not_hold_up_the_next_run()
 a_short_outage_costs_no_tiles()
 with concurrent.futures.ThreadPoolExecutor() as pool:
+    retry_after = pool.submit(a_retry_after_is_kept_to_by_the_next_run)
     list(pool.map(a_run_waits_after_one_that_was_stopped, [signal.SIGINT, signal.SIGKILL]))
+    retry_after.result()
