@@ -1,6 +1,7 @@
 // The archive is a scripted server on a simulated network, which notes when each request arrives.
 import client
 import fake_net { ConnectOutcome }
+import gzip
 import test_peers { Step, response_steps, with_peers }
 
 with fake_net, Http = client.new_pool(quiet: true)
@@ -239,4 +240,65 @@ test "a tile reaches the archive exactly once if any of six tries connects, and 
   expect seen.delivered == lucks.map(luck => luck.blocked_tries < 6 and luck.answer is :tile)
   expect seen.arrivals.map(arrival => arrival.path) == expected.map(arrival => arrival.path)
   for i, arrival in seen.arrivals { expect 0 <= arrival.at_ms - expected[i].at_ms < 100 }
+}
+
+fn json_reply(body: Str, is_gzipped: Bool) -> List<Step> {
+  if not is_gzipped { return response_steps(0, 200, body) }
+  packed = gzip.compress(body)
+  head = "HTTP/1.1 200 OK\r\ncontent-encoding: gzip\r\ncontent-length: {packed.size}\r\n\r\n"
+  [Step { action: :send(concat([head, packed])) }, Step { action: :close }]
+}
+
+// Fetches one tile from an archive that compresses its reply for this path. Returns whether the
+// tile was delivered, and each request in lower case.
+fn exchange_compressing(path: Str) -> (List<Bool>, List<Text>) {
+  site = web.site("http://archive:80")
+  var requests = List<Text>()
+  outcome = with_peers(
+    1m,
+    [test_peers.Server { port: 80 }],
+    [],
+    (_, received) => {
+      request = test_peers.read_http_message(edit received) else return []
+      requests.push(request.lower_ascii())
+      body: Text = if requests.size == 1 { three_a_second } else { tile_body(121, "5") }
+      json_reply(body, is_gzipped: request.starts_with("GET {path}"))
+    },
+    () => fetch_tiles(site, 1),
+  )
+
+  (outcome.result else panic("no reply calls for a pause"), requests)
+}
+
+test "the reply for the limit may be compressed, and a tile's may not" {
+  expect exchange_compressing("/limit").0 == [true]
+  expect exchange_compressing("/tile").0 == [false]
+}
+
+test "only the request for the limit asks for JSON and for gzip" {
+  (_, requests) = exchange_compressing("/limit")
+  header = each("accept: application/json", "accept-encoding: gzip")
+  expect requests.map(request => request.lines().has(header)) == [true, false]
+}
+
+// A scripted server always closes TLS cleanly. So this stands in for the HTTP client, at an https
+// archive whose replies end only by the connection closing.
+type UnmarkedEnds {}
+
+UnmarkedEnds is web.Http {
+  fn send(self, url: Url, _via: web.Route, request: web.Request) -> web.Http.send {
+    if not request.allow_close_delimited { return :ok(:truncated(200, :unmarked_end)) }
+    body: Text = if Str(url).ends_with("/limit") { three_a_second } else { tile_body(121, "5") }
+    :ok(web.reply(200, body))
+  }
+
+  forward send_listed, send_public, count_try, new_call, read, write, finish, close, wait_to_retry
+  forward socket_headers, accept_socket, run_socket, receive, send_message, unsent_bytes
+  forward wait_until_sent, close_socket
+}
+
+test "the reply for the limit may leave its end unmarked, and a tile's may not" {
+  with Http = UnmarkedEnds {} {
+    expect fetch_tiles(web.site("https://archive"), 1) == [false]
+  }
 }

@@ -1,6 +1,8 @@
 // Whole runs with --clip, against the fake archives of runs.tests.
 import server/scenarios { CommandResult, Peers, run_command }
-import ./runs { Archives, expect_whole_map, result_of, slope_job, start_run, with_archives }
+import ./runs {
+  Archives, Refusal, expect_whole_map, result_of, slope_job, start_run, with_archives,
+}
 import ./tiles { Tile }
 
 with scenarios, Peers = Archives()
@@ -115,6 +117,23 @@ test "a failed tile's note is trimmed, and its message names the whole tile" {
     expect clipped.exit_code == 3 and clipped.stderr.contains("20 m tile at 20, 0")
     expect clipped.stderr.lines().last() == whole.stderr.lines().last()
     expect clipped.stdout.contains("[[[20.00,0.00],[30.00,0.00],[30.00,15.00],[20.00,15.00],")
+  })
+}
+
+test "a map that's printed while the last request may be late is clipped too" {
+  with_archives(() => {
+    Peers.refuse_next([none, Refusal { status: 500 }])
+    run = start_run("--area 0 0 30 15 --smallest-tile 20 --store tiles --clip 11")
+    expect run.wait_for_exit(1s) is none
+    map = run.stdout()
+    expect map.count("LineString") == 15 and map.count("request_failed") == 1
+    expect map.contains("[[[20.00,0.00],[30.00,0.00],[30.00,15.00],[20.00,15.00],")
+
+    expect run.wait_for_exit(29s) is none and run.stderr() == ""
+    expect run.wait_for_exit(1s) == 3 and run.stdout() == map
+    lines = run.stderr().lines()
+    expect lines[0].starts_with("contours: can't get the 20 m tile at 20, 0: ")
+    expect lines[1..] == ["contours: requests: 2, reused: 0, segments: 15, notes: 1"]
   })
 }
 

@@ -113,6 +113,15 @@ test "a Retry-After in the reply for the limit is waited out too" {
   })
 }
 
+test "the limit's Retry-After is waited out even if the body of that reply breaks off" {
+  with_archives(() => {
+    Peers.refuse_limit(Refusal { status: 429, retry_after: 15, breaks_off: true })
+    refused = start_run(slope_job)
+    expect refused.wait_for_exit(100ms) == 1 and refused.stdout() == ""
+    expect expect_next_run_to_wait(15) == waiting(15) and Peers.unwelcome_count == 0
+  })
+}
+
 test "other replies don't hold up the next run" {
   (status, retry_after) = each<(Int, Int?)>((429, none), (429, 0), (403, 60), (404, 60))
   with_archives(() => {

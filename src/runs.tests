@@ -1,5 +1,6 @@
 // Whole runs of the slope job, against fake archives that note when each request arrives. Alone,
 // the job takes 40 tiles, and prints 320 segments and no notes.
+import gzip
 import json
 import unix
 import server/scenarios {
@@ -34,8 +35,8 @@ pub type Answer =
   | bumped(point: u8, by: i8)  // adds to just one, if the tile has a point with that number
   | blank                      // gives null for every point
 
-// `retry_after` is in seconds.
-pub data Refusal { status: Int, retry_after: Int? = none }
+// `retry_after` is in seconds. A body that `breaks_off` is shorter than its reply promised.
+pub data Refusal { status: Int, retry_after: Int? = none, breaks_off: Bool = false }
 
 // Each archive states the same limit, and counts its own requests. None of them enforces it.
 pub shared type Archives {
@@ -50,6 +51,7 @@ pub shared type Archives {
   refusals: List<Refusal?> = [],
   sea: Refusal? = none,
   limit_refusal: Refusal? = none,
+  compresses_limit: Bool = false,
   // When the latest Retry-After ends, and how many requests of any kind have come during one.
   pub closed_until: MonotonicTime = MonotonicTime.distant_past(),
   pub unwelcome_count: Int = 0,
@@ -59,10 +61,15 @@ pub shared type Archives {
 pub fn Archives.refuse_limit(edit self, refusal: Refusal?) { @limit_refusal = refusal }
 
 fn Archives.send_refusal(edit self, refusal: Refusal) -> FakeResponse {
-  seconds = refusal.retry_after else return FakeResponse { status: refusal.status }
+  var response = FakeResponse { status: refusal.status }
+  if refusal.breaks_off { response.headers.push(("content-length", "99")) }
+  seconds = refusal.retry_after else return response
   if refusal.status is 429 | 503 { @closed_until = Clock.monotonic() + 1s * seconds }
-  FakeResponse { status: refusal.status, headers: [("retry-after", "{seconds}")] }
+  response.headers.push(("retry-after", "{seconds}"))
+  response
 }
+
+pub fn Archives.compress_limit(edit self) { @compresses_limit = true }
 
 // The next requests for tiles get these refusals, or for a none, their tile.
 pub fn Archives.refuse_next(edit self, take refusals: List<Refusal?>) { @refusals = refusals }
@@ -98,7 +105,12 @@ pub Archives is Peers {
     if request.route.last() == "limit" {
       if @limit_refusal.take() is some(refusal) { return @send_refusal(refusal) }
       limit = json.object().put("requests", @requests).put("window_ms", @window.ms())
-      return FakeResponse { body: limit.put("used", @used(request.peer, now)).finish() }
+      body = limit.put("used", @used(request.peer, now)).finish()
+      if not @compresses_limit { return FakeResponse { body } }
+      return FakeResponse {
+        headers: [("content-encoding", "gzip")],
+        binary_body: gzip.compress(body),
+      }
     }
 
     expect request.route.last() == "tile"
@@ -283,6 +295,14 @@ test "a run that can't get the limit exits with 1 at once, and doesn't hold up t
       expect run.wait_for_exit(100ms) == 1 and run.stdout() == ""
       expect run.stderr().starts_with("contours: can't get the archive's limit: ")
     }
+  })
+}
+
+test "the reply for the limit may be compressed" {
+  with_archives(() => {
+    Peers.compress_limit()
+    expect_whole_map(result_of(start_run(slope_job)))
+    expect Peers.arrivals.size == 40
   })
 }
 
