@@ -11,6 +11,7 @@ import web
 import ./archive
 import ./geojson
 import ./levels { Elevation, sorted_levels }
+import ./output { Output, Written }
 import ./reports
 import ./store
 import ./survey { Archive, Job, Progress, Store, Survey }
@@ -56,9 +57,13 @@ fn Options.job(self) -> Job {
   }
 }
 
+fn Options.output(self, job: Job) -> Output {
+  clip: Area? = if @clip { job.area } else { none }
+  Output { levels: job.levels, clip, has_store: @store is not none }
+}
+
 const exit_no_map = 1
 const exit_tiles_missing = 3
-const bytes_per_write = 64 * 1024
 
 // The limit is asked for once, and every other request is a fetch by the one survey. So what's
 // proved of a survey and of its pace holds for the whole run.
@@ -128,7 +133,7 @@ fn main() -> u8 {
   // No part of a map whose tiles disagree is printed until there's been a warning.
   claim before geojson.write(drawn, _, _, _) {
     drawn.terrain.disagreement == 0
-      or warn_of_disagreement(centimetres: drawn.terrain.disagreement) returned _
+      or Output.warn_of_disagreement(centimetres: drawn.terrain.disagreement) returned _
   }
 
   options = cli.read<Options>("contours") catch e { return cli.report(e) }
@@ -144,13 +149,12 @@ fn main() -> u8 {
     )
   }
 
-  has_store = options.store is not none
-  clip: Area? = if options.clip { job.area } else { none }
+  output = options.output(job)
 
   // The pool is quiet because each failure is reported where it's known which tile it was.
   with Http = client.new_pool(quiet: true), Store = edit folder {
     var progress = Progress(job)
-    if progress.advance() is none { return print_map(progress.finish(), job, clip, has_store) }
+    if progress.advance() is none { return print_map(progress.finish(), output) }
 
     reports.print()
     var turn = turns.wait_for_turn(site)
@@ -158,7 +162,7 @@ fn main() -> u8 {
     // Another run may have saved the tiles while this one waited.
     if progress.advance() is none {
       turn.end()
-      return print_map(progress.finish(), job, clip, has_store)
+      return print_map(progress.finish(), output)
     }
 
     // The embargo is read first, so that it runs down during any wait for a stopped run.
@@ -181,61 +185,33 @@ fn main() -> u8 {
           source.finish()
           turn.end()
         },
-        () => write_map(finished, job, clip),
+        () => output.write_map(finished),
       )
 
-      return summarize(finished, written, has_store)
+      return conclude(finished, written, output)
     }
 
     source.finish()
     turn.end()
-    print_map(finished, job, clip, has_store)
+    print_map(finished, output)
   }
 }
 
-fn print_map(finished: Survey, job: Job, clip: Area?, has_store: Bool) -> u8 {
+fn print_map(finished: Survey, output: Output) -> u8 {
   reports.print()
   disagreement = finished.terrain.disagreement
-  if disagreement > 0 { warn_of_disagreement(disagreement, has_store) }
-  summarize(finished, write_map(finished, job, clip), has_store)
+  if disagreement > 0 { output.warn_of_disagreement(disagreement) }
+  conclude(finished, output.write_map(finished), output)
 }
 
-fn warn_of_disagreement(centimetres: Int, has_store: Bool) {
-  claim Log.line called
-
-  advice: LogLine = if has_store { "; the store may hold an older survey" } else { "" }
-  Log.line("contours: tiles disagree by up to {centimetres} cm, so contours may be false{advice}")
-}
-
-type Written = whole(segment_count: Int) | incomplete(io.Error)
-
-fn write_map(finished: Survey, job: Job, clip: Area?) -> Written {
-  var unwritten = List<u8>()
-  segment_count = geojson.write(finished, job.levels, clip, piece => {
-    unwritten.extend(piece)
-    if unwritten.size >= bytes_per_write {
-      io.write_stdout(unwritten)
-      unwritten.clear()
-    }
-  }) catch e {
-    return :incomplete(e)
-  }
-
-  io.write_stdout(unwritten) catch e { return :incomplete(e) }
-  :whole(segment_count)
-}
-
-// Returns the exit code.
-fn summarize(finished: Survey, written: Written, has_store: Bool) -> u8 {
+// Prints the run's last line, and returns its exit code.
+fn conclude(finished: Survey, written: Written, output: Output) -> u8 {
   reports.print()
-  segment_count = match written {
-    :whole(count) => count
-    :incomplete(e) => return io.report(exit_no_map, "contours: the output is incomplete: {e}")
+  match written {
+    :incomplete(e) => io.report(exit_no_map, "contours: the output is incomplete: {e}")
+    :whole(segment_count) => {
+      output.summarize(finished, segment_count)
+      if finished.notes.any(note => note.reason.lacks_tile) { exit_tiles_missing } else { 0 }
+    }
   }
-
-  reused: LogLine = if has_store { ", reused: {finished.reused_count}" } else { "" }
-  Log.line(
-    "contours: requests: {finished.request_count}{reused}, segments: {segment_count}, notes: {finished.notes.size}"
-  )
-  if finished.notes.any(note => note.reason.lacks_tile) { exit_tiles_missing } else { 0 }
 }
