@@ -45,6 +45,8 @@ pub data Note { tile: Tile, reason: Reason }
 
 pub data Survey { terrain: Terrain, notes: List<Note>, request_count: Int, reused_count: Int }
 
+pub fn Survey.tiles_disagree(self) -> Bool { @terrain.disagreement > 0 }
+
 // A survey that's under way. It starts with the coarse grid, and refines that a round at a time.
 pub type Progress {
   pub readonly job: Job,

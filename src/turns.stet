@@ -17,15 +17,18 @@ import ./embargo { Embargo }
 import ./pace { sleep }
 import ./reports { Reports }
 
-// `file` and `embargo_path` are none if there's nowhere to keep track of turns.
+// `file` is none unless the turn is held, and `embargo_path` if it never was.
 pub type Turn { file: io.File?, embargo_path: Path? = none, has_requests: Bool = false }
+
+// Stands in for a turn that a run hasn't taken, or can't. Ending it does nothing.
+pub fn Turn.not_held() -> Turn { Turn { file: none } }
 
 pub fn wait_for_turn(site: web.Site) -> Turn {
   claim if result.file is not none { io.File.lock returned _ }
 
   lock_turn(site) catch e {
     warn_of_no_turns("{e}")
-    Turn { file: none }
+    Turn.not_held()
   }
 }
 
