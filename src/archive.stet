@@ -11,14 +11,22 @@ import ./tiles { Tile }
 const timeout = 30s
 const pauses_between_tries = [1s, 2s, 4s, 8s, 16s]
 
-// `truncate_body` keeps the Retry-After of a refusal whose body breaks off.
-const tile_request = web.Request { truncate_body: true }
+// What every request needs.
+const any_request = web.Request {
+  truncate_body: true,  // This keeps the Retry-After of a refusal whose body breaks off.
+}
 
+// A tile's reply can't be compressed, and over https it has to mark its own end. README.md tells
+// users of both limits.
+const tile_request = any_request
+
+// The limit is asked for as `web.Client.get_json` would ask, so that any JSON service can answer.
+// That call can't be used, because it hides a refusal's Retry-After.
 const limit_request = web.Request {
-  headers: [("accept", "application/json")],
-  truncate_body: true,
-  allow_close_delimited: true,
-  decompress: true,
+  ..any_request,
+  headers: [("accept", "application/json")],  // An archive may have other formats.
+  allow_close_delimited: true,  // This is safe, since JSON that's cut short doesn't parse.
+  decompress: true,  // This asks for gzip, and undoes it.
 }
 
 // How long a request is assumed to be able to linger in the network, or behind a gateway, after
@@ -35,6 +43,16 @@ spec fn never_reuses_connections(network: web.Network?) -> Bool {
 }
 
 data TileReply is Json { elevations: Readings }
+
+// A 429 or a 503, by which the archive asks to be left alone. It leads to two waits, which run at
+// the same time and are never added together:
+// - The Pace's pause is for this run's next tile. It may be longer than the Retry-After, and it's
+//   the one that the user is told of.
+// - The Embargo is for later runs, so it's saved, and lasts just as long as the Retry-After. If
+//   this run goes on, its pause has covered the embargo, and waiting that out only clears it away.
+//
+// A refused request for the limit ends the run, so it only leads to the second.
+data Overload { status: u16, retry_after: Duration? }
 
 // Addresses with the same scheme, host and port get the same text, however those are spelt.
 pub fn origin(site: web.Site) -> Text {
@@ -59,7 +77,7 @@ pub fn connect(site: web.Site, take embargo: Embargo) -> HttpArchive {
   claim never uses web.Http except [send]
 
   api = web.Client { site, timeout, network: web.Network { reuse: :never } }
-  outcome = send(api, "/limit", limit_request, edit embargo)
+  (outcome, _) = send(api, "/limit", limit_request, edit embargo)
   stated = outcome.require_success(limit_request).parse_json<StatedLimit>()
   HttpArchive { api, pace: Pace(stated), embargo }
 }
@@ -185,21 +203,27 @@ fn HttpArchive.try_request(edit self, tile: Tile) -> web.SendResult {
   }
 
   @pace.wait_for_room()
-  outcome = send(@api, "/tile?x={tile.x}&y={tile.y}&size={tile.size}", tile_request, edit @embargo)
+  path: Url = "/tile?x={tile.x}&y={tile.y}&size={tile.size}"
+  (outcome, overload) = send(@api, path, tile_request, edit @embargo)
   if outcome is :not_sent(_) { return outcome }
 
   @pace.count_request(lateness: if may_still_arrive(outcome) { longest_lateness } else { 0s })
-  match (outcome.status(), retry_after(outcome)) {
-    (some(503), some(time)) => @pace.pause(time, :retry_after)
-    (some(429 | 503), asked_for) => @pace.back_off(asked_for)
-    else => {}
+  match overload {
+    some(Overload { status: 503, retry_after: some(time) }) => @pace.pause(time, :retry_after)
+    some(other) => @pace.back_off(other.retry_after)
+    none => {}
   }
 
   outcome
 }
 
 // Every request goes through here, whatever it's for.
-fn send(api: web.Client, path: Url, request: web.Request, edit embargo: Embargo) -> web.SendResult {
+fn send(
+  api: web.Client,
+  path: Url,
+  request: web.Request,
+  edit embargo: Embargo,
+) -> (web.SendResult, Overload?) {
   claim web.Client.send.calls.size <= 1
   claim never uses web.Http except [web.Client.send]
 
@@ -214,11 +238,14 @@ fn send(api: web.Client, path: Url, request: web.Request, edit embargo: Embargo)
 
   embargo.wait_out()
   outcome = api.send(path, request)
-  if outcome.status() is some(429 | 503) and retry_after(outcome) is some(time) {
-    embargo.begin(time)
-  }
+  overload = overload_in(outcome)
+  if overload?.retry_after is some(time) { embargo.begin(time) }
+  (outcome, overload)
+}
 
-  outcome
+fn overload_in(outcome: web.SendResult) -> Overload? {
+  status = try outcome.status()
+  if status is 429 | 503 { Overload { status, retry_after: retry_after(outcome) } } else { none }
 }
 
 fn retry_after(outcome: web.SendResult) -> Duration? {
