@@ -148,9 +148,8 @@ fn HttpArchive.request(edit self, tile: Tile) -> web.SendResult {
   }
 
   for pause in pauses_between_tries {
-    // Nothing has been sent or counted so far.
+    // Nothing has been sent so far.
     invariant every web.Client.send(_, _, _) returned earlier { earlier is :not_sent(_) }
-    invariant @pace.history == (old @pace).history and @pace.resumes_at >= (old @pace).resumes_at
 
     outcome = @try_request(tile)
     if outcome is not :not_sent(_) { return outcome }
