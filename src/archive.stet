@@ -2,11 +2,12 @@
 import json { Json }
 import web
 import ./embargo { Embargo, longest_retry_after }
-import ./pace { Pace, StatedLimit, sleep }
+import ./pace { Pace, StatedLimit }
 import ./reports { Reports }
 import ./survey { Archive }
 import ./terrain { Readings }
 import ./tiles { Tile }
+import ./waits { longest_lateness, sleep }
 
 const timeout = 30s
 const pauses_between_tries = [1s, 2s, 4s, 8s, 16s]
@@ -29,10 +30,6 @@ const limit_request = web.Request {
   decompress: true,  // This asks for gzip, and undoes it.
 }
 
-// How long a request is assumed to be able to linger in the network, or behind a gateway, after
-// we've stopped waiting for it.
-pub const longest_lateness = 30s
-
 pub type HttpArchive { api: web.Client, pace: Pace, embargo: Embargo }
   // The client would send a GET again by itself if it had a `retry`, or if a reused connection
   // closed. Either would request a tile twice, and without counting it.
@@ -53,18 +50,6 @@ data TileReply is Json { elevations: Readings }
 //
 // A refused request for the limit ends the run, so it only leads to the second.
 data Overload { status: u16, retry_after: Duration? }
-
-// Addresses with the same scheme, host and port get the same text, however those are spelt.
-pub fn origin(site: web.Site) -> Text {
-  address = site.destination() else panic("an http or https address names a host")
-  host = match Url.host_kind(address.host) {
-    some(:v6(high, low)) => "[{high} {low}]"
-    else => address.host.trim_suffix(".")
-  }
-
-  scheme = if address.tls { "https" } else { "http" }
-  "{scheme}://{host}:{address.port}"
-}
 
 // Waits out the embargo, and asks the archive for its limit.
 pub fn connect(site: web.Site, take embargo: Embargo) -> HttpArchive {

@@ -46,7 +46,7 @@ fn exchange(
 }
 
 fn fetch_tiles(site: web.Site, count: Int) -> List<Bool> {
-  var archive = connect(site, Embargo(none)) catch _ { return [] }
+  var archive = connect(site, Embargo.unsaved()) catch _ { return [] }
   with Archive = edit archive {
     List.filled_by(count, i => Archive.fetch(Tile { x: i * 8, y: -16, size: 8 }) is :delivered(_))
   }

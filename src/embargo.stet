@@ -4,8 +4,8 @@
 // once a run has waited it out, so that setting the date back can't bring it back.
 import bytes { Bytes }
 import io
-import ./pace { explain_wait, sleep }
 import ./reports { Reports }
+import ./waits { explain_wait, sleep }
 
 pub const longest_retry_after = 24h
 
@@ -23,10 +23,15 @@ fn SavedEmbargo.time_left(self, now: Moment) -> Duration {
 // `path` is none if there's nowhere to keep track of turns, and `ends_at` if there's no embargo.
 pub type Embargo { path: Path?, ends_at: MonotonicTime? = none }
 
-// Takes over what an earlier run saved at `path`. Only call this during a turn.
-pub fn Embargo.new(path: Path?) -> Embargo {
+// This is for a run with nowhere to keep track of turns. It knows of no earlier run's Retry-After,
+// and leaves none for the next.
+pub fn Embargo.unsaved() -> Embargo { Embargo { path: none } }
+
+// Reads what an earlier run saved at `path`, saves what's left of it as this run's, and tells the
+// user if that's a long wait. Only call this during a turn.
+pub fn Embargo.take_over(path: Path) -> Embargo {
   var embargo = Embargo { path }
-  saved = load(path else return embargo) else return embargo
+  saved = load(path) else return embargo
 
   // It's saved afresh so that, if the date was set back, this run's wait counts for the next one.
   left = saved.time_left(Clock.now())

@@ -139,7 +139,7 @@ fn conclude(finished: Survey, written: Written, output: Output) -> u8 {
 claim before Visit.gather_tiles(_, _, _) { Visit.gather_tiles never called }
 claim never uses turns.wait_for_turn except [Visit.gather_tiles]
 claim never uses turns.wait_out_stopped_run except [Visit.gather_tiles]
-claim never uses Turn.embargo except [Visit.gather_tiles]
+claim never uses Turn.take_over_embargo except [Visit.gather_tiles]
 claim never uses Turn.begin_requests except [Visit.gather_tiles]
 claim never uses archive.connect except [Visit.gather_tiles]
 claim never uses Progress.fetch_rest except [Visit.gather_tiles]

@@ -7,23 +7,13 @@
 import json { Json }
 import rate_limit { Window, WindowLimit, micros_of }
 import tasks
+import ./waits { Cause, explain_wait, sleep }
 
 type Requests = Int where 1 <= it <= 0x7fff_ffff  // The most that a Window can count.
 type WindowMs = Int where 1 <= it <= 365 * 24 * 3_600_000
 
 // The archive allows `requests` in any `window_ms`, and has counted `used` in the latest one.
 pub data StatedLimit is Json { requests: Requests, window_ms: WindowMs, used: Size }
-
-// Why a run has to wait.
-pub table Cause       | verb: LogLine | explanation: LogLine {
-  full_window         | "waiting"     | "the archive's limit is used up"
-  late_request        | "pausing"     | "a failed request may still be on its way"
-  overload            | "pausing"     | "the archive is overloaded"
-  retry_after         | "pausing"     | "the archive sent a Retry-After"
-  earlier_retry_after | "waiting"     | "the archive sent an earlier run a Retry-After"
-}
-
-const longest_silent_wait = 10s
 
 pub type Pace {
   limit: WindowLimit,
@@ -86,8 +76,6 @@ pub spec fn History.follows(self, earlier: History, added: Int) -> Bool {
     and every i, span in earlier.requests { @requests[i] == span }
 }
 
-pub data Interrupted {}
-
 // The archive doesn't say when the used requests were made, so they count as made just now.
 pub fn Pace.new(stated: StatedLimit) -> Pace {
   claim result.history.stated == stated and result.history.requests.size == 0
@@ -140,14 +128,6 @@ fn Pace.explain_wait_for_room(self) {
   } else {
     explain_wait(pause_ends - now, @pause_cause)
   }
-}
-
-pub fn explain_wait(time: Duration, cause: Cause) {
-  claim (time > 10s) == Log.line called
-
-  if time <= longest_silent_wait { return }
-  rounded = (time + 500ms).round_down(1s)
-  Log.line("contours: {cause.verb} {rounded}, because {cause.explanation}")
 }
 
 // Counts a request that has just ended. If it may still be on its way to the archive, `lateness`
@@ -210,10 +190,6 @@ pub fn Pace.pause(edit self, time: Duration, cause: Cause) {
 pub fn Pace.time_until_arrivals(self) -> Duration { @all_arrived_by - Clock.monotonic() }
 
 pub fn Pace.wait_for_arrivals(self) { sleep(@time_until_arrivals()) }
-
-pub fn sleep(time: Duration) {
-  if time > 0s and tasks.sleep(time) is not :woke { fail Interrupted {} }
-}
 
 proof fn take_is_counted(
   before: Window,

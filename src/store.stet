@@ -7,7 +7,7 @@ import io
 import json { Json }
 import sha256
 import web
-import ./archive
+import ./addresses { origin }
 import ./reports { Reports }
 import ./survey { Store }
 import ./terrain { Readings }
@@ -87,7 +87,7 @@ fn archive_id(site: web.Site) -> Text {
   // A request's address starts with the archive's path, less a trailing slash.
   address = site.address_of("/tile") else panic("a call may have this path")
   parts = Url.raw_parts(address) else panic("a call's address is a URL")
-  codec.hex(sha256.sha256("{archive.origin(site)}{parts.path}?{site.own_query()}"))
+  codec.hex(sha256.sha256("{origin(site)}{parts.path}?{site.own_query()}"))
 }
 
 fn encode(name: Str, readings: Readings) -> Text {

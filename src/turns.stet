@@ -12,10 +12,10 @@ import io
 import settings
 import sha256
 import web
-import ./archive { longest_lateness, origin }
+import ./addresses { origin }
 import ./embargo { Embargo }
-import ./pace { sleep }
 import ./reports { Reports }
+import ./waits { longest_lateness, sleep }
 
 // `file` is none unless the turn is held, and `embargo_path` if it never was.
 pub type Turn { file: io.File?, embargo_path: Path? = none, has_requests: Bool = false }
@@ -32,8 +32,10 @@ pub fn wait_for_turn(site: web.Site) -> Turn {
   }
 }
 
-// Returns what's left of any Retry-After that an earlier run got.
-pub fn Turn.embargo(self) -> Embargo { Embargo(@embargo_path) }
+// Takes over what's left of any Retry-After that an earlier run got.
+pub fn Turn.take_over_embargo(self) -> Embargo {
+  if @embargo_path is some(path) { Embargo.take_over(path) } else { Embargo.unsaved() }
+}
 
 // Call this before contacting the archive.
 pub fn Turn.begin_requests(edit self) {

@@ -23,7 +23,10 @@ pub fn Visit.gather_tiles(edit self, job: Job, site: web.Site) -> Outcome {
 
   // The turn is only taken and used if there's a tile to request, and it lasts through every step.
   claim before turns.wait_for_turn(_) { has_tile_to_request() }
-  claim before Turn.embargo(_) { has_tile_to_request() and turns.wait_for_turn returned _ }
+  claim before Turn.take_over_embargo(_) {
+    has_tile_to_request() and turns.wait_for_turn returned _
+  }
+
   claim before Turn.begin_requests(_) { has_tile_to_request() and turns.wait_for_turn returned _ }
   claim never uses Turn.end
 
@@ -34,7 +37,7 @@ pub fn Visit.gather_tiles(edit self, job: Job, site: web.Site) -> Outcome {
   claim before archive.connect(address, _) {
     has_tile_to_request()
       and turns.wait_for_turn(address) returned _
-      and Turn.embargo returned _
+      and Turn.take_over_embargo returned _
       and Turn.begin_requests returned _
   }
 
@@ -50,7 +53,7 @@ pub fn Visit.gather_tiles(edit self, job: Job, site: web.Site) -> Outcome {
   if progress.advance() is none { return :surveyed(progress.finish()) }
 
   // The embargo is read first, so that it runs down during any wait for a stopped run.
-  embargo = @turn.embargo()
+  embargo = @turn.take_over_embargo()
   @turn.begin_requests()
   var source = archive.connect(site, embargo) catch e { return :no_limit("{e}") }
 
