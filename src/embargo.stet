@@ -5,6 +5,7 @@
 import bytes { Bytes }
 import io
 import ./reports { Reports }
+import ./turn_warnings { turn_warning }
 import ./waits { explain_wait, sleep }
 
 pub const longest_retry_after = 24h
@@ -46,9 +47,7 @@ pub fn Embargo.begin(edit self, lasts: Duration) {
   @ends_at = Clock.monotonic() + lasts
   path = @path else return
   io.save(path, bytes.encode(SavedEmbargo { since: Clock.now(), lasts })) catch e {
-    Reports.add(
-      "contours: can't keep track of turns, so the next run may ignore a Retry-After: {e}"
-    )
+    Reports.add(turn_warning(:retry_after_unsaved, "{e}"))
   }
 }
 
@@ -60,7 +59,7 @@ pub fn Embargo.wait_out(edit self) {
 
   // If a power cut brings the file back, its time is already up.
   io.remove(@path else return, durable: false) catch e {
-    Reports.add("contours: can't keep track of turns, so the next run may wait needlessly: {e}")
+    Reports.add(turn_warning(:needless_wait, "{e}"))
   }
 }
 
@@ -77,6 +76,4 @@ fn load(path: Path) -> SavedEmbargo? {
   SavedEmbargo { since: Clock.now(), lasts: 0s }
 }
 
-fn warn_of_unread(reason: LogLine) {
-  Log.line("contours: can't keep track of turns, so this run may ignore a Retry-After: {reason}")
-}
+fn warn_of_unread(reason: LogLine) { Log.line(turn_warning(:retry_after_unread, reason)) }

@@ -15,6 +15,7 @@ import web
 import ./addresses { origin }
 import ./embargo { Embargo }
 import ./reports { Reports }
+import ./turn_warnings { turn_warning }
 import ./waits { longest_lateness, sleep }
 
 // `file` is none unless the turn is held, and `embargo_path` if it never was.
@@ -52,14 +53,10 @@ pub fn Turn.begin_requests(edit self) {
 pub fn Turn.end(edit self) {
   file = @file.take() else return
   if not @has_requests { return }
-  set_mark(file, false) catch e {
-    Reports.add("contours: can't keep track of turns, so the next run may wait needlessly: {e}")
-  }
+  set_mark(file, false) catch e { Reports.add(turn_warning(:needless_wait, "{e}")) }
 }
 
-fn warn_of_no_turns(reason: LogLine) {
-  Log.line("contours: can't keep track of turns, so runs together may exceed the limit: {reason}")
-}
+fn warn_of_no_turns(reason: LogLine) { Log.line(turn_warning(:limit_exceeded, reason)) }
 
 fn wait_out_stopped_run(file: io.File) {
   // Requests never begin until a stopped run's last request has had 30 s to arrive.
