@@ -141,6 +141,8 @@ pub fn Pace.count_request(edit self, lateness: Duration = 0s) {
     and @resumes_at >= time + lateness
 
   arrived_by = Clock.monotonic() + lateness
+  @pause_until(arrived_by, :late_request)
+
   spec before = @window
   spec earliest = @cleared_at else 0
   spec latest = micros_of(arrived_by)
@@ -157,7 +159,6 @@ pub fn Pace.count_request(edit self, lateness: Duration = 0s) {
   // This is the heart of the proof: a request that found room can't overfill any window.
   proof one_more_fits(@history, earliest, latest)
 
-  if arrived_by > @resumes_at { (@resumes_at, @pause_cause) = (arrived_by, :late_request) }
   @all_arrived_by = max(@all_arrived_by, arrived_by)
   @history = proof_only(@history.plus(earliest, latest))
   @cleared_at = proof_only(none)
@@ -182,7 +183,10 @@ pub fn Pace.pause(edit self, time: Duration, cause: Cause) {
   claim @history == old @history
   claim last Clock.monotonic returned now and @resumes_at == max(old @resumes_at, now + time)
 
-  ends_at = Clock.monotonic() + time
+  @pause_until(Clock.monotonic() + time, cause)
+}
+
+fn Pace.pause_until(edit self, ends_at: MonotonicTime, cause: Cause) {
   if ends_at > @resumes_at { (@resumes_at, @pause_cause) = (ends_at, cause) }
 }
 
