@@ -2,7 +2,8 @@
 import json { Json }
 import ./contours { Segment, ends_on_bracketing_edges, segments_in }
 import ./levels { Levels }
-import ./survey { Note, Survey }
+import ./notes { Note }
+import ./survey { Survey }
 import ./tiles { Area, Place, is_in_area }
 import ./triangles { Triangle }
 

@@ -10,11 +10,12 @@ import tasks
 import web
 import ./archive
 import ./geojson
+import ./job { Job }
 import ./levels { Elevation, sorted_levels }
 import ./output { Output, Written }
 import ./reports
 import ./store
-import ./survey { Archive, Job, Progress, Store, Survey }
+import ./survey { Archive, Progress, Store, Survey }
 import ./tiles { Area, Length, Metres }
 import ./turns { Turn }
 import ./visit { Visit }

@@ -3,8 +3,9 @@
 // shares only the coarse grid and the cutting of one outline into triangles with the real code.
 import json
 import ./geojson
+import ./job { Job }
 import ./levels { Elevation, sorted_levels }
-import ./survey { Archive, Job, Progress, Store }
+import ./survey { Archive, Progress, Store }
 import ./terrain { Readings }
 import ./tiles { Area, Place, Tile }
 import ./triangles { Point, Triangle, triangulate }

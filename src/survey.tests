@@ -1,4 +1,6 @@
 import ./levels { Elevation }
+import ./tiles { Area, Length }
+import ./triangles { Point, Triangle }
 
 // Shapes of ground. They take and give centimetres.
 type Ground = flat | slope | gully | lake | spike | rough(u8)

@@ -2,8 +2,9 @@
 import io
 import web
 import ./archive { HttpArchive }
+import ./job { Job }
 import ./reports
-import ./survey { Archive, Job, Progress, Survey }
+import ./survey { Archive, Progress, Survey }
 import ./turns { Turn }
 
 // `turn` isn't held until the run comes to a tile to request, and `source` is none until it has the
