@@ -1,6 +1,6 @@
 // What each cell of the mesh calls for: a finer tile, some notes or nothing.
 import ./job { Job }
-import ./levels { is_on_level, straddles }
+import ./levels { Elevation, is_on_level, straddles }
 import ./notes { Note, Reason }
 import ./terrain { Cell, Terrain }
 import ./tiles { Tile }
@@ -54,9 +54,44 @@ fn reasons_for_notes(cell: Cell, job: Job) -> List<Reason> {
 
   var reasons = List<Reason>()
   if cell.denser is none and needs_detail(cell, job) { reasons.push(:smallest_size) }
-  if has_coarse_edge_from_level(cell, job) { reasons.push(:on_level) }
+  if needs_on_level_note(cell, job) { reasons.push(:on_level) }
   reasons
 }
+
+fn needs_detail(cell: Cell, job: Job) -> Bool {
+  claim result == has_long_straddling_edge(cell, job)
+
+  any_long_edge(cell, job, (from, to) => straddles(from, to, job.levels))
+}
+
+// An edge doesn't straddle a level that one of its ends is on, so that level never gets it refined.
+fn needs_on_level_note(cell: Cell, job: Job) -> Bool {
+  claim result == has_edge(cell, (from, to) => is_long_and_leaves_level(from, to, job))
+
+  any_long_edge(cell, job, (from, to) => {
+    from != to and (is_on_level(from, job.levels) or is_on_level(to, job.levels))
+  })
+}
+
+// Says whether the cell has a long edge whose two elevations pass the test.
+fn any_long_edge(cell: Cell, job: Job, passes: fn(Elevation, Elevation) -> Bool) -> Bool {
+  triangles = cell.triangles else return false
+  triangles.any(triangle => {
+    Triangle { a, b, c } = triangle
+    (is_long_edge(a, b, job) and passes(a.elevation, b.elevation))
+      or (is_long_edge(b, c, job) and passes(b.elevation, c.elevation))
+      or (is_long_edge(c, a, job) and passes(c.elevation, a.elevation))
+  })
+}
+
+fn is_long_edge(from: Point, to: Point, job: Job) -> Bool {
+  claim result == is_long(from, to, job)
+
+  longest = i128(job.long_edge * 100)
+  distance_squared(from.place, to.place) > longest * longest
+}
+
+// The rest of this file is the terms that the claims use. They share no code with what they check.
 
 spec fn has_edge(cell: Cell, is_wanted: fn(Point, Point) -> Bool) -> Bool {
   triangles = cell.triangles else return false
@@ -90,44 +125,4 @@ spec fn is_long_and_leaves_level(from: Point, to: Point, job: Job) -> Bool {
 
 spec fn has_long_straddling_edge(cell: Cell, job: Job) -> Bool {
   has_edge(cell, (from, to) => is_long_and_straddles(from, to, job))
-}
-
-fn needs_detail(cell: Cell, job: Job) -> Bool {
-  claim result == has_long_straddling_edge(cell, job)
-
-  triangles = cell.triangles else return false
-  triangles.any(triangle => {
-    Triangle { a, b, c } = triangle
-    is_too_coarse(a, b, job) or is_too_coarse(b, c, job) or is_too_coarse(c, a, job)
-  })
-}
-
-fn is_too_coarse(from: Point, to: Point, job: Job) -> Bool {
-  claim result == is_long_and_straddles(from, to, job)
-
-  are_far_apart(from, to, job) and straddles(from.elevation, to.elevation, job.levels)
-}
-
-// An edge doesn't straddle a level that one of its ends is on, so that level never gets it refined.
-fn has_coarse_edge_from_level(cell: Cell, job: Job) -> Bool {
-  triangles = cell.triangles else return false
-  triangles.any(triangle => {
-    Triangle { a, b, c } = triangle
-    is_coarse_from_level(a, b, job)
-      or is_coarse_from_level(b, c, job)
-      or is_coarse_from_level(c, a, job)
-  })
-}
-
-fn is_coarse_from_level(from: Point, to: Point, job: Job) -> Bool {
-  claim result == is_long_and_leaves_level(from, to, job)
-
-  from.elevation != to.elevation
-    and are_far_apart(from, to, job)
-    and (is_on_level(from.elevation, job.levels) or is_on_level(to.elevation, job.levels))
-}
-
-fn are_far_apart(from: Point, to: Point, job: Job) -> Bool {
-  longest = i128(job.long_edge * 100)
-  distance_squared(from.place, to.place) > longest * longest
 }
