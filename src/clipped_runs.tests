@@ -1,8 +1,7 @@
-// Whole runs with --clip, against the fake archives of runs.tests.
+// Whole runs with --clip.
 import server/scenarios { CommandResult, Peers, run_command }
-import ./runs {
-  Archives, Refusal, expect_whole_map, result_of, slope_job, start_run, with_archives,
-}
+import ./fake_archives { Archives, Refusal }
+import ./runs { expect_whole_map, result_of, slope_job, start_run, with_archives }
 import ./tiles { Tile }
 
 with scenarios, Peers = Archives()

@@ -1,11 +1,8 @@
-// Whole runs whose tiles give different elevations for a point, against the fake archives of
-// runs.tests.
+// Whole runs whose tiles give different elevations for a point.
 import json
 import server/scenarios { CommandResult, Peers, run_command, write_file }
-import ./runs {
-  Answer, Archives, Digit, expect_whole_map, result_of, short_job, slope_job, start_run,
-  with_archives,
-}
+import ./fake_archives { Answer, Archives }
+import ./runs { Digit, expect_whole_map, result_of, short_job, slope_job, start_run, with_archives }
 import ./tiles { Tile }
 
 with scenarios, Peers = Archives()

@@ -1,12 +1,12 @@
-// Whole runs that follow one which got a Retry-After, against the fake archives of runs.tests.
+// Whole runs that follow one which got a Retry-After.
 import file_details
 import unix
 import server/scenarios {
   Peers, becomes_true, checkpoint, main_host, move_clock, power_loss, wait, write_file,
 }
+import ./fake_archives { Archives, Refusal }
 import ./runs {
-  Archives, Digit, Ending, Refusal, expect_whole_map, result_of, short_job, slope_job, start_run,
-  with_archives,
+  Digit, Ending, expect_whole_map, result_of, short_job, slope_job, start_run, with_archives,
 }
 
 with scenarios, Peers = Archives()

@@ -1,7 +1,8 @@
 // Whole runs that draw from tiles which an earlier version saved, with every byte that they print.
 import server/scenarios { CommandResult, Peers }
 import ./expected_output { map_of, note, segment, summary }
-import ./runs { Archives, with_archives }
+import ./fake_archives { Archives }
+import ./runs { with_archives }
 import ./saved_tiles { rising, run_offline, save_tile }
 
 with scenarios, Peers = Archives()

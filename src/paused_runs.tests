@@ -1,6 +1,7 @@
-// Whole runs that have to wait for the archive, against the fake archives of runs.tests.
+// Whole runs that have to wait for the archive.
 import server/scenarios { HostProcess, Peers, wait }
-import ./runs { Archives, Refusal, result_of, short_job, slope_job, start_run, with_archives }
+import ./fake_archives { Archives, Refusal }
+import ./runs { result_of, short_job, slope_job, start_run, with_archives }
 
 with scenarios, Peers = Archives()
 

@@ -1,6 +1,7 @@
-// Whole runs in which the archive refuses tiles, against the fake archives of runs.tests.
+// Whole runs in which the archive refuses tiles.
 import server/scenarios { CommandResult, Peers, wait }
-import ./runs { Archives, Refusal, result_of, short_job, slope_job, start_run, with_archives }
+import ./fake_archives { Archives, Refusal }
+import ./runs { result_of, short_job, slope_job, start_run, with_archives }
 
 with scenarios, Peers = Archives()
 

@@ -1,12 +1,12 @@
-// Whole runs that share a store, against the fake archives of runs.tests.
+// Whole runs that share a store.
 import file_details
 import server/scenarios {
   CommandResult, HostProcess, Peers, becomes_true, checkpoint, consistently,
   count_writes_containing, main_host, power_loss, read_file, wait, write_file,
 }
+import ./fake_archives { Archives }
 import ./runs {
-  Archives, Digit, Ending, expect_whole_map, result_of, short_job, slope_job, start_run,
-  with_archives,
+  Digit, Ending, expect_whole_map, result_of, short_job, slope_job, start_run, with_archives,
 }
 import ./tiles { Tile }
 
