@@ -1,7 +1,7 @@
 // Whole runs that have to wait for the archive.
 import server/scenarios { HostProcess, Peers, wait }
 import ./fake_archives { Archives, Refusal }
-import ./runs { result_of, short_job, slope_job, start_run, with_archives }
+import ./runs { Few, result_of, short_job, slope_job, start_run, with_archives }
 
 with scenarios, Peers = Archives()
 
@@ -52,7 +52,6 @@ table Status  | code: Int? {
 }
 
 data Reply { status: Status, retry_after: Length? }
-type Few = Int where 1 <= it <= 4
 
 fn Reply.refusal(self) -> Refusal? {
   Refusal { status: try @status.code, retry_after: @retry_after?.seconds }

@@ -1,7 +1,7 @@
-// Whole runs in which the archive refuses tiles.
-import server/scenarios { CommandResult, Peers, wait }
+// Whole runs in which the archive refuses tiles or connections.
+import server/scenarios { CommandResult, HostProcess, Peers, set_peer, wait }
 import ./fake_archives { Archives, Refusal }
-import ./runs { result_of, short_job, slope_job, start_run, with_archives }
+import ./runs { expect_whole_map, result_of, short_job, slope_job, start_run, with_archives }
 
 with scenarios, Peers = Archives()
 
@@ -99,5 +99,40 @@ test "while its last request may be late, a run prints its map, unless that need
     expect lines.size == if disagrees { 3 } else { 2 }
     expect lines[0].contains("can't get the 20 m tile")
       and lines[1].contains("disagree") == disagrees
+  })
+}
+
+// The archive starts to refuse connections while the run waits for room after its 15th tile.
+fn start_into_outage() -> HostProcess {
+  Peers.set_limit(15, 500ms)
+  run = start_run(slope_job)
+  wait(400ms)
+  expect Peers.arrivals.size == 15
+  set_peer("archive", :down)
+  run
+}
+
+test "a short outage costs no tiles" {
+  with_archives(() => {
+    run = start_into_outage()
+    wait(2s)
+    set_peer("archive", :ok)
+
+    result = result_of(run)
+    expect_whole_map(result)
+    expect result.stderr == "contours: requests: 40, segments: 320, notes: 0\n"
+    expect Peers.arrivals.size == 40 and Set.of(Peers.tiles_at("archive")).size == 40
+  })
+}
+
+test "if the archive never comes back, five tiles fail and the rest aren't requested" {
+  with_archives(() => {
+    run = start_into_outage()
+    expect run.wait_for_exit(31s * 5) is none
+
+    result = result_of(run)
+    expect result.exit_code == 3 and result.stdout.count("LineString") == 80
+    expect result.stdout.count("request_failed") == 5 and result.stdout.count("not_requested") == 4
+    expect result.stderr.ends_with("contours: requests: 15, segments: 80, notes: 9\n")
   })
 }

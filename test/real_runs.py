@@ -69,7 +69,7 @@ def a_map_that_nobody_reads_yet_does_not_hold_up_the_next_run():
 
 
 def a_run_waits_after_one_that_was_stopped(stop):
-    """The fakes in src/runs.tests make the request late. This checks real signals and a real lock."""
+    """The fakes in src/stopped_runs.tests make the request late. This checks real signals and a real lock."""
     is_asked, is_stopped = threading.Event(), threading.Event()
 
     def slow_slope(x, y):
