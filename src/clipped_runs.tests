@@ -1,6 +1,6 @@
 // Whole runs with --clip.
 import server/scenarios { CommandResult, Peers, run_command }
-import ./fake_archives { Archives, Refusal }
+import ./fake_archives { Archives, refused }
 import ./runs { expect_whole_map, result_of, slope_job, start_run, with_archives }
 import ./tiles { Tile }
 
@@ -111,7 +111,7 @@ test "notes on the smallest tiles are trimmed, and the segments in them stay" {
 
 test "a failed tile's note is trimmed, and its message names the whole tile" {
   with_archives(() => {
-    Peers.refuse(Tile { x: 20, y: 0, size: 20 })
+    Peers.answer_tile(Tile { x: 20, y: 0, size: 20 }, refused(404))
     (whole, clipped) = whole_and_clipped("--area 0 0 30 15 --smallest-tile 20 101", 2)
     expect clipped.exit_code == 3 and clipped.stderr.contains("20 m tile at 20, 0")
     expect clipped.stderr.lines().last() == whole.stderr.lines().last()
@@ -121,7 +121,7 @@ test "a failed tile's note is trimmed, and its message names the whole tile" {
 
 test "a map that's printed while the last request may be late is clipped too" {
   with_archives(() => {
-    Peers.refuse_next([none, Refusal { status: 500 }])
+    Peers.answer_tile(Tile { x: 20, y: 0, size: 20 }, refused(500))
     run = start_run("--area 0 0 30 15 --smallest-tile 20 --store tiles --clip 11")
     expect run.wait_for_exit(1s) is none
     map = run.stdout()

@@ -1,7 +1,7 @@
 // Whole runs whose tiles give different elevations for a point.
 import json
 import server/scenarios { CommandResult, Peers, run_command, write_file }
-import ./fake_archives { Answer, Archives }
+import ./fake_archives { Alteration, Answer, Archives }
 import ./runs { Digit, expect_whole_map, result_of, short_job, slope_job, start_run, with_archives }
 import ./tiles { Tile }
 
@@ -15,7 +15,7 @@ fn warning(centimetres: Int, has_store: Bool) -> Text {
 test "a job that's finished after a new survey warns, and so does each later run from that store" {
   with_archives(() => {
     expect result_of(start_run("{slope_job} --store old --max-requests 16")).exit_code == 3
-    Peers.answer_with(List.filled(24 + 40, Answer.raised(10)))
+    Peers.answer_in_order(List.filled(24 + 40, Answer.altered(:raised(10))))
 
     second = result_of(start_run("{slope_job} --store old"))
     expect second.exit_code == 0 and second.stdout.count("LineString") == 560
@@ -35,7 +35,7 @@ test "a job that's finished after a new survey warns, and so does each later run
 
 test "an archive whose coarse tiles are higher than the rest gets a warning that names no store" {
   with_archives(() => {
-    Peers.answer_with(List.filled(16, Answer.raised(10)))
+    Peers.answer_in_order(List.filled(16, Answer.altered(:raised(10))))
     run = result_of(start_run(slope_job))
     expect run.exit_code == 0 and run.stderr.lines().size == 2
     expect run.stderr.starts_with(warning(10, false))
@@ -158,15 +158,15 @@ fn greatest_difference(tiles: [(Tile, List<Int?>)]) -> Int {
   given.values().flat_map(all => all.map(each => (each - all[0]).abs())).max() else 0
 }
 
-type Answers = List<Answer> where it.size <= 10
+type Alterations = List<Alteration> where it.size <= 10
 
 test "whatever tiles a run uses, it warns exactly if they disagree, and says by how much" (
-  answers: Answers,
+  alterations: Alterations,
   saved: Digit?,
   is_reader_gone: Bool,
 ) {
   with_archives(() => {
-    Peers.answer_with(answers)
+    Peers.answer_in_order(alterations.map(alteration => Answer.altered(alteration)))
     job = if saved is none { "{short_job}" } else { "{short_job} --store tiles" }
     if saved is some(count) { _ = result_of(start_run("{job} --max-requests {count}")) }
 

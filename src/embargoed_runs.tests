@@ -4,7 +4,7 @@ import unix
 import server/scenarios {
   Peers, becomes_true, checkpoint, main_host, move_clock, power_loss, wait, write_file,
 }
-import ./fake_archives { Archives, Refusal }
+import ./fake_archives { Answer, Archives, Refusal, refused }
 import ./runs {
   Digit, Ending, expect_whole_map, result_of, short_job, slope_job, start_run, with_archives,
 }
@@ -17,7 +17,7 @@ fn waiting(seconds: Int) -> Text {
 
 // Runs a job whose only request gets a 429.
 fn be_refused(retry_after: Int) {
-  Peers.refuse_next([Refusal { status: 429, retry_after }])
+  Peers.answer_in_order([refused(429, retry_after)])
   expect start_run("{short_job} --max-requests 1").wait_for_exit(1s) == 3
 }
 
@@ -35,12 +35,7 @@ fn expect_next_run_to_wait(seconds: Int) -> Text {
 test "the next run waits out a Retry-After, unless it has nothing to request from that archive" {
   with_archives(() => {
     Peers.set_limit(1000, 500ms)
-    Peers.refuse_next(List.filled_by(40, i => if i == 39 {
-      Refusal { status: 429, retry_after: 15 }
-    } else {
-      none
-    }))
-
+    Peers.answer_in_order(List.filled(39, Answer.served) + [refused(429, retry_after: 15)])
     expect start_run(slope_job).wait_for_exit(1s) == 3
 
     second = start_run(slope_job)
@@ -71,7 +66,7 @@ test "a stopped run's Retry-After is waited out together with its last request" 
   (retry_after, longest) = each((15, 30), (45, 45))
   status = each(429, 503)
   with_archives(() => {
-    Peers.refuse_next([Refusal { status, retry_after }])
+    Peers.answer_in_order([refused(status, retry_after)])
     first = start_run(short_job)
     wait(200ms)
     first.signal(signal)
@@ -98,7 +93,7 @@ test "with the date set back, runs wait as long as the archive asked, and just o
 
 test "a Retry-After that its own run has waited out is over, whatever the date" {
   with_archives(() => {
-    Peers.refuse_next([Refusal { status: 429, retry_after: 60 }])
+    Peers.answer_in_order([refused(429, retry_after: 60)])
     expect result_of(start_run(short_job)).exit_code == 3
     move_clock(-1h)
     expect start_run(short_job).wait_for_exit(1s) == 0
@@ -116,8 +111,8 @@ test "a Retry-After in the reply for the limit is waited out too" {
 test "the limit's Retry-After is waited out even if the body of that reply breaks off" {
   with_archives(() => {
     Peers.refuse_limit(Refusal { status: 429, retry_after: 15, breaks_off: true })
-    refused = start_run(slope_job)
-    expect refused.wait_for_exit(100ms) == 1 and refused.stdout() == ""
+    first = start_run(slope_job)
+    expect first.wait_for_exit(100ms) == 1 and first.stdout() == ""
     expect expect_next_run_to_wait(15) == waiting(15) and Peers.unwelcome_count == 0
   })
 }
@@ -125,7 +120,7 @@ test "the limit's Retry-After is waited out even if the body of that reply break
 test "other replies don't hold up the next run" {
   (status, retry_after) = each<(Int, Int?)>((429, none), (429, 0), (403, 60), (404, 60))
   with_archives(() => {
-    Peers.refuse_next([Refusal { status, retry_after }])
+    Peers.answer_in_order([refused(status, retry_after)])
     expect start_run("{short_job} --max-requests 1").wait_for_exit(1s) == 3
     expect start_run(short_job).wait_for_exit(1s) == 0
   })
@@ -150,7 +145,7 @@ test "a run that can't save a Retry-After warns, and still keeps to it" {
   with_archives(() => {
     expect result_of(start_run(short_job)).exit_code == 0
     main_host().run_function(() => file_details.chmod("/home/ann/.local/state/contours", 0o500))
-    Peers.refuse_next([Refusal { status: 429, retry_after: 60 }])
+    Peers.answer_in_order([refused(429, retry_after: 60)])
 
     run = result_of(start_run(short_job))
     expect run.exit_code == 3 and run.stderr.contains("the next run may ignore a Retry-After")
@@ -185,8 +180,8 @@ test "however runs overlap or stop, nothing is sent during a Retry-After, and it
 
       match attempt.refused {
         :limit => Peers.refuse_limit(refusal)
-        :first_tile => Peers.refuse_next([refusal])
-        :last_tile => Peers.refuse_next([none, refusal])
+        :first_tile => Peers.answer_in_order([:refused(refusal)])
+        :last_tile => Peers.answer_in_order([:served, :refused(refusal)])
       }
 
       run = start_run("{short_job} --max-requests 2")
@@ -204,7 +199,7 @@ test "however runs overlap or stop, nothing is sent during a Retry-After, and it
 
     for run in runs { _ = result_of(run) }
     Peers.refuse_limit(none)
-    Peers.refuse_next([])
+    Peers.answer_in_order([])
 
     // The date can add to a wait, up to the length that the archive asked for.
     longest = 10s * (attempts.map(attempt => attempt.retry_after).max() else 0)

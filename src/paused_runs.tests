@@ -1,6 +1,6 @@
 // Whole runs that have to wait for the archive.
 import server/scenarios { HostProcess, Peers, wait }
-import ./fake_archives { Archives, Refusal }
+import ./fake_archives { Answer, Archives, refused }
 import ./runs { Few, result_of, short_job, slope_job, start_run, with_archives }
 
 with scenarios, Peers = Archives()
@@ -8,7 +8,7 @@ with scenarios, Peers = Archives()
 test "on a daily limit, a 503 with a short Retry-After costs 30 s, and the run says so" {
   with_archives(() => {
     Peers.set_limit(1000, 24h)
-    Peers.refuse_next([none, none, Refusal { status: 503, retry_after: 1 }])
+    Peers.answer_in_order([:served, :served, refused(503, retry_after: 1)])
     run = start_run(slope_job)
     wait(1s)
     said = run.stderr()
@@ -53,8 +53,8 @@ table Status  | code: Int? {
 
 data Reply { status: Status, retry_after: Length? }
 
-fn Reply.refusal(self) -> Refusal? {
-  Refusal { status: try @status.code, retry_after: @retry_after?.seconds }
+fn Reply.answer(self) -> Answer {
+  if @status.code is some(code) { refused(code, @retry_after?.seconds) } else { :served }
 }
 
 // In seconds.
@@ -96,7 +96,7 @@ test "a run waits just as long as the archive's replies call for, and first expl
     used = if is_window_full { requests } else { 0 }
     _ = result_of(start_run("{short_job} --max-requests {used}"))
 
-    Peers.refuse_next(replies.map(reply => reply.refusal()))
+    Peers.answer_in_order(replies.map(reply => reply.answer()))
     started = Clock.monotonic()
     announced = announced_waits(start_run(short_job))
 

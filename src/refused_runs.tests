@@ -1,7 +1,8 @@
 // Whole runs in which the archive refuses tiles or connections.
 import server/scenarios { CommandResult, HostProcess, Peers, set_peer, wait }
-import ./fake_archives { Archives, Refusal }
+import ./fake_archives { Answer, Archives, refused }
 import ./runs { expect_whole_map, result_of, short_job, slope_job, start_run, with_archives }
+import ./tiles { Tile }
 
 with scenarios, Peers = Archives()
 
@@ -11,9 +12,16 @@ fn expect_failures(run: CommandResult, failed: Int, not_requested: Int) {
   expect run.stdout.count("not_requested") == not_requested
 }
 
+// Refuses the eight coarse tiles in the southern half of the slope job.
+fn flood_south(status: Int) {
+  for y in [0, 80] {
+    for x in 0..320 by 80 { Peers.answer_tile(Tile { x, y, size: 80 }, refused(status)) }
+  }
+}
+
 test "the land is drawn though the archive answers 404 for the sea, which is asked for each time" {
   with_archives(() => {
-    Peers.flood_south(Refusal { status: 404 })
+    flood_south(404)
     for counts in ["requests: 28, reused: 0", "requests: 8, reused: 20"] {
       run = result_of(start_run("{slope_job} --store tiles"))
       expect_failures(run, failed: 8, not_requested: 0)
@@ -27,7 +35,7 @@ test "the land is drawn though the archive answers 404 for the sea, which is ask
 
 test "five 403s in a row stop a run" {
   with_archives(() => {
-    Peers.flood_south(Refusal { status: 403 })
+    flood_south(403)
     expect_failures(result_of(start_run(slope_job)), failed: 5, not_requested: 11)
     expect Peers.arrivals.size == 5
   })
@@ -35,7 +43,7 @@ test "five 403s in a row stop a run" {
 
 test "a 404 doesn't end a row of failures" {
   with_archives(() => {
-    Peers.refuse_next([403, 403, 404, 403, 403, 403].map(status => some(Refusal { status })))
+    Peers.answer_in_order([403, 403, 404, 403, 403, 403].map(status => refused(status)))
     expect_failures(result_of(start_run(slope_job)), failed: 6, not_requested: 10)
     expect Peers.arrivals.size == 6
   })
@@ -50,12 +58,16 @@ table Outcome | status: Int? {
   delivered   | none
 }
 
+fn Outcome.answer(self) -> Answer {
+  if @status is some(code) { refused(code) } else { :served }
+}
+
 test "a run only gives up once five tiles in a row have failed, leaving aside every 404" (
   outcomes: [Outcome; 16],
 ) {
   with_archives(() => {
     Peers.set_ground(:flat)  // The job is just its 16 coarse tiles.
-    Peers.refuse_next(outcomes.map(outcome => outcome.status.map(status => Refusal { status })))
+    Peers.answer_in_order(outcomes.map(outcome => outcome.answer()))
     run = result_of(start_run(slope_job))
 
     var requested = List<Outcome>()
@@ -76,7 +88,7 @@ test "a run only gives up once five tiles in a row have failed, leaving aside ev
 test "a failed tile is reported before the next one is requested" {
   with_archives(() => {
     Peers.set_limit(1, 5s)
-    Peers.refuse_next([Refusal { status: 403 }])
+    Peers.answer_in_order([refused(403)])
     run = start_run(short_job)
     wait(1s)
     expect run.stderr().starts_with("contours: can't get the 80 m tile at 0, 0: ")
@@ -87,8 +99,8 @@ test "a failed tile is reported before the next one is requested" {
 test "while its last request may be late, a run prints its map, unless that needs a warning" {
   disagrees = each(false, true)
   with_archives(() => {
-    if disagrees { Peers.answer_with([:raised(1)]) }
-    Peers.refuse_next([none, none, none, none, none, Refusal { status: 500 }])
+    if disagrees { Peers.answer_in_order([:altered(:raised(1))]) }
+    Peers.answer_tile(Tile { x: 100, y: 0, size: 20 }, refused(500))  // This is the last.
     run = start_run(short_job)
     expect run.wait_for_exit(29s) is none and run.stderr() == ""
     early_map = run.stdout()

@@ -4,7 +4,7 @@ import server/scenarios {
   CommandResult, HostProcess, Peers, becomes_true, checkpoint, consistently,
   count_writes_containing, main_host, power_loss, read_file, wait, write_file,
 }
-import ./fake_archives { Archives }
+import ./fake_archives { Archives, refused }
 import ./runs {
   Digit, Ending, expect_whole_map, result_of, short_job, slope_job, start_run, with_archives,
 }
@@ -72,11 +72,12 @@ test "repeating a capped command finishes the job, and requests each tile once" 
 test "a later run requests just what a failed tile left out, or a tile that's been altered" {
   with_archives(() => {
     stdout = slope_map()
-    Peers.refuse(Tile { x: 80, y: 80, size: 80 })
+    unlucky = Tile { x: 80, y: 80, size: 80 }
+    Peers.answer_tile(unlucky, refused(404))
     holed = result_of(start_stored())
     expect holed.exit_code == 3 and holed.stderr.contains("requests: 34, reused: 0,")
 
-    Peers.refuse(none)
+    Peers.answer_tile(unlucky, :served)
     expect result_of(start_stored()) == CommandResult { stdout, stderr: summary(7, 33) }
 
     [path] = saved_files().filter(file => file.ends_with("_80_40_40")) else panic("it's saved")
