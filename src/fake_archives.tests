@@ -1,25 +1,36 @@
-// The fake archives that whole runs are tested against. They note when each request arrives.
+// The fake archives that whole runs are tested against. They note when each request arrives, and
+// fail the test at one that has a wrong address, exceeds the limit or repeats a tile.
 import gzip
 import json
+import sim
 import server/scenarios { FakeResponse, PeerRequest, Peers }
 import ./tiles { Tile }
 
-pub type Ground = slope | steep | flat | shore
+// The `ramp` wasn't surveyed in tiles south of y = -1000.
+pub type Ground = slope | ramp | steep | flat | shore
 
-// Takes metres, and gives centimetres.
-fn Ground.elevation(self, x: Int) -> Int {
+// Takes decimetres, and gives centimetres.
+fn Ground.elevation(self, decimetres: Int) -> Int {
+  metres = decimetres.floor_div(10)
   match self {
-    :slope => x
-    :steep => x * 100
+    :slope => metres
+    :ramp => decimetres
+    :steep => metres * 100
     :flat => 104
-    :shore => max(0, x - 104)
+    :shore => max(0, metres - 104)
   }
 }
+
+fn Ground.is_surveyed(self, tile: Tile) -> Bool { self is not :ramp or tile.y >= -1000 }
 
 pub data Arrival { archive: Text, tile: Tile, at: MonotonicTime }
 
 // What an archive does with a request for a tile.
-pub type Answer = served | altered(Alteration) | refused(Refusal)
+pub type Answer =
+  | served
+  | altered(Alteration)
+  | refused(Refusal)
+  | held_up(Duration)  // a gateway answers 504 at once, and the request arrives this much later
 
 pub type Alteration =
   | raised(by: i8)             // adds to every elevation
@@ -41,12 +52,13 @@ pub fn refused(status: Int, retry_after: Int? = none) -> Answer {
   :refused(Refusal { status, retry_after })
 }
 
-// Each archive states the same limit, and counts its own requests. None of them enforces it.
+// Each archive states the same limit, and counts its own requests.
 pub shared type Archives {
   // How they behave.
-  ground: Ground = :slope,
-  requests: Int = 10,
-  window: Duration = 500ms,
+  ground: Ground,
+  requests: Int,
+  window: Duration,
+  folders: List<Text> = [""],
   compresses_limit: Bool = false,
   limit_refusal: Refusal? = none,
   answers_by_tile: Map<Tile, Answer> = Map(),
@@ -55,19 +67,29 @@ pub shared type Archives {
 
   // What they've seen.
   pub arrivals: List<Arrival> = [],  // This includes those that are still on their way.
+  since_limit: List<Arrival> = [],   // These are each archive's latest run's.
   pub delivered: List<(Tile, List<Int?>)> = [],
   // When the latest Retry-After ends, and how many requests of any kind have come during one.
   pub closed_until: MonotonicTime = MonotonicTime.distant_past(),
   pub unwelcome_count: Int = 0,
 }
 
-pub fn Archives.new() -> Archives { Archives {} }
+pub fn Archives.new(
+  ground: Ground = :slope,
+  requests: Int = 10,
+  window: Duration = 500ms,
+) -> Archives {
+  Archives { ground, requests, window }
+}
 
 pub fn Archives.set_ground(edit self, ground: Ground) { @ground = ground }
 
 pub fn Archives.set_limit(edit self, requests: Int, window: Duration) {
   (@requests, @window) = (requests, window)
 }
+
+// The archives answer under this path too, which is written as in "surveys/2026".
+pub fn Archives.serve_under(edit self, folder: Str) { @folders.push(folder) }
 
 pub fn Archives.compress_limit(edit self) { @compresses_limit = true }
 
@@ -100,14 +122,18 @@ pub fn Archives.tiles_at(self, archive: Str) -> List<Tile> {
 pub Archives is Peers {
   fn respond(edit self, request: PeerRequest) -> FakeResponse {
     if Clock.monotonic() < @closed_until { @unwelcome_count += 1 }
-    if request.route.last() == "limit" { return @respond_for_limit(request.peer) }
+    name = request.route.last()
+    folder = request.route[1..request.route.size - 1].join("/")
+    expect request.route[0] == "GET" and @folders.has(folder)
+    if name == "limit" { return @respond_for_limit(request.peer) }
 
-    expect request.route.last() == "tile"
+    expect name == "tile"
     @respond_for_tile(request)
   }
 }
 
 fn Archives.respond_for_limit(edit self, archive: Str) -> FakeResponse {
+  @since_limit.retain(arrival => arrival.archive != archive)  // A new run may repeat their tiles.
   if @limit_refusal.take() is some(refusal) { return @refuse(refusal) }
 
   limit = json.object().put("requests", @requests).put("window_ms", @window.ms())
@@ -118,15 +144,24 @@ fn Archives.respond_for_limit(edit self, archive: Str) -> FakeResponse {
 
 fn Archives.respond_for_tile(edit self, request: PeerRequest) -> FakeResponse {
   tile = Tile { x: number(request, "x"), y: number(request, "y"), size: number(request, "size") }
-  delay = replace(edit @next_delay, 0s)
-  @arrivals.push(Arrival { archive: request.peer, tile, at: Clock.monotonic() + delay })
+  now = Clock.monotonic()  // The date in `request.at` may jump in a simulation.
+  expect @used(request.peer, now) < @requests
+  expect not @since_limit.any(earlier => earlier.archive == request.peer and earlier.tile == tile)
 
   answer = @take_answer(tile)
+  delay = if answer is :held_up(time) { time } else { replace(edit @next_delay, 0s) }
+  arrival = Arrival { archive: request.peer, tile, at: now + delay }
+  @arrivals.push(arrival)
+  @since_limit.push(arrival)
+
   if answer is :refused(refusal) { return @refuse(refusal) }
+  if answer is :held_up(_) { return FakeResponse { status: 504 } }
+  if sim.should_fail("tile", "not_found") { return FakeResponse { status: 404 } }
 
   // Under /north, the ground is turned so that it rises to the north.
   elevations: List<Int?> = List.filled_by(121, i => {
-    (x, y) = (tile.x + i % 11 * tile.size / 10, tile.y + i / 11 * tile.size / 10)
+    if not @ground.is_surveyed(tile) { return none }
+    (x, y) = (tile.x * 10 + i % 11 * tile.size, tile.y * 10 + i / 11 * tile.size)
     elevation = @ground.elevation(if request.route.has("north") { y } else { x })
     if answer is :altered(alteration) { alteration.apply(i, elevation) } else { elevation }
   })

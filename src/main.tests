@@ -1,60 +1,14 @@
-// These tests run the real main against a fake archive, on a simulated network and clock.
+// Whole runs that try the command line, the exit codes and simulated faults.
 import json
-import sim
 import server/scenarios {
-  CommandResult, FakeResponse, PeerRequest, Peers, peer_address, run_command, set_peer,
-  start_command, wait, write_file,
+  CommandResult, Peers, peer_address, run_command, set_peer, wait, write_file,
 }
+import ./fake_archives { Answer, Archives }
+import ./runs { start_run, with_archives }
 
-with scenarios
-
-// The ground rises 10 cm for each metre to the east, and tiles south of y = -1000 weren't surveyed.
-// The limit is two tiles in nine seconds, so a wait for it isn't announced.
-shared type SlopeArchive {
-  tiles: List<Text> = [],
-  arrivals: List<MonotonicTime> = [],
-  held_up: Int? = none,  // A gateway gives up on the request with this number, which arrives later.
-}
-
-fn SlopeArchive.used(self, now: MonotonicTime) -> Int {
-  @arrivals.count(time => 0s <= now - time <= 9s)
-}
-
-fn SlopeArchive.hold_up(edit self, request_number: Int) { @held_up = request_number }
-
-SlopeArchive is Peers {
-  fn respond(edit self, request: PeerRequest) -> FakeResponse {
-    now = Clock.monotonic()  // The date in `request.at` may jump in a simulation.
-    used = @used(now)
-    if request.route == ["GET", "limit"] {
-      @tiles.clear()  // A new run may ask for the same tiles.
-      return FakeResponse { body: "\{\"requests\":2,\"window_ms\":9000,\"used\":{used}\}" }
-    }
-
-    expect request.route == ["GET", "tile"]
-    (x, y, size) = (number(request, "x"), number(request, "y"), number(request, "size"))
-    expect used < 2 and not @tiles.has("{x} {y} {size}")
-    @tiles.push("{x} {y} {size}")
-    is_held_up = @held_up == @arrivals.size
-    @arrivals.push(if is_held_up { now + 25s } else { now })
-    if is_held_up { return FakeResponse { status: 504 } }
-    if sim.should_fail("tile", "not_found") { return FakeResponse { status: 404 } }
-
-    elevations: List<Int?> =
-      List.filled_by(121, i => if y < -1000 { none } else { x * 10 + i % 11 * size })
-    FakeResponse { body: json.object().put("elevations", elevations).finish() }
-  }
-}
-
-with Peers = SlopeArchive {}
-
-fn number(request: PeerRequest, name: Str) -> Int {
-  request.query.get(name)?.to_int() else panic("a tile's address has whole numbers")
-}
-
-fn with_archive(scene: fn()) {
-  scenarios.run(main, autostart: false, settings: ["HOME=/home/ann"], scene)
-}
+// The ground rises 10 cm for each metre to the east. A wait for this limit is too short to
+// announce.
+with scenarios, Peers = Archives(ground: :ramp, requests: 2, window: 9s)
 
 fn contours(arguments: Str) -> CommandResult {
   run_command("--archive {peer_address("archive")} {arguments}")
@@ -62,10 +16,19 @@ fn contours(arguments: Str) -> CommandResult {
 
 const strip = "--area 0 0 320 4 --smallest-tile 20 --long-edge 1 1010"
 
+fn requested() -> List<Text> {
+  Peers.arrivals.map(arrival => "{arrival.tile.x} {arrival.tile.y} {arrival.tile.size}")
+}
+
+// The strip's sixth and last request gets a 504, and arrives later.
+fn hold_up_last_request() {
+  Peers.answer_in_order(List.filled(5, Answer.served) + [:held_up(25s)])
+}
+
 test "a slope's contour is drawn from the tiles that it crosses" {
-  with_archive(() => {
+  with_archives(() => {
     run = contours(strip)
-    expect Peers.tiles == ["0 0 80", "80 0 80", "160 0 80", "240 0 80", "80 0 40", "100 0 20"]
+    expect requested() == ["0 0 80", "80 0 80", "160 0 80", "240 0 80", "80 0 40", "100 0 20"]
     expect run.exit_code == 0 and run.stderr == "contours: requests: 6, segments: 4, notes: 1\n"
 
     features = json.parse(run.stdout)
@@ -82,7 +45,7 @@ test "a slope's contour is drawn from the tiles that it crosses" {
 }
 
 test "levels may be negative, repeated or out of order, and a long edge is 10 m by default" {
-  with_archive(() => {
+  with_archives(() => {
     run = contours("--area -160 -4 160 0 --smallest-tile 1 1010 -1010 1010")
     expect run.exit_code == 0 and run.stderr == "contours: requests: 5, segments: 4, notes: 0\n"
     expect run == contours("--area -160 -4 160 0 --smallest-tile 1 --long-edge 10 -1010 1010")
@@ -90,14 +53,14 @@ test "levels may be negative, repeated or out of order, and a long edge is 10 m 
 }
 
 test "a larger long edge stops refinement sooner" {
-  with_archive(() => {
+  with_archives(() => {
     run = contours("--area 0 0 320 4 --smallest-tile 20 --long-edge 12 1010")
-    expect run.exit_code == 0 and Peers.tiles == ["0 0 80", "80 0 80", "160 0 80", "240 0 80"]
+    expect run.exit_code == 0 and requested() == ["0 0 80", "80 0 80", "160 0 80", "240 0 80"]
   })
 }
 
 test "ground that wasn't surveyed gets a note and no contours, and isn't a failure" {
-  with_archive(() => {
+  with_archives(() => {
     run = contours("--area 0 -2000 20 -1980 --smallest-tile 20 0 110")
     expect run.exit_code == 0 and run.stderr == "contours: requests: 1, segments: 0, notes: 1\n"
     expect run.stdout.contains(`"reason":"no_data"`)
@@ -105,40 +68,40 @@ test "ground that wasn't surveyed gets a note and no contours, and isn't a failu
 }
 
 test "a surveyed tile is drawn right up to its border with one that wasn't surveyed" {
-  with_archive(() => {
+  with_archives(() => {
     run = contours("--area 0 -1020 20 -980 --smallest-tile 20 110")
-    expect Peers.tiles == ["0 -1020 20", "0 -1000 20"]
+    expect requested() == ["0 -1020 20", "0 -1000 20"]
     expect run.exit_code == 0 and run.stderr == "contours: requests: 2, segments: 20, notes: 1\n"
     expect run.stdout.contains("[11.00,-1000.00]")
   })
 }
 
 test "a run that follows another stays within the limit" {
-  with_archive(() => {
+  with_archives(() => {
     expect contours(strip) == contours(strip)
     expect Peers.arrivals.size == 12
   })
 }
 
 test "a run stays within the limit even if the last request of the one before arrives late" {
-  with_archive(() => {
-    Peers.hold_up(5)
+  with_archives(() => {
+    hold_up_last_request()
     first = contours(strip)
     expect first.exit_code == 3 and first.stdout.contains("request_failed")
     expect contours(strip).exit_code == 0 and Peers.arrivals.size == 12
-    for time in Peers.arrivals { expect Peers.used(time) <= 2 }
+    expect Peers.busiest_window() <= 2
   })
 }
 
 test "a run whose reader has gone exits with 1, and still waits for its last request to arrive" {
-  with_archive(() => {
-    Peers.hold_up(5)
-    first = start_command("--archive {peer_address("archive")} {strip}")
+  with_archives(() => {
+    hold_up_last_request()
+    first = start_run(strip)
     first.close_output()
     exit_code = first.wait_for_exit(5m)
 
     expect contours(strip).exit_code == 0 and Peers.arrivals.size == 12
-    for time in Peers.arrivals { expect Peers.used(time) <= 2 }
+    expect Peers.busiest_window() <= 2
     expect exit_code == 1 and first.stderr().contains("the output is incomplete")
   })
 }
@@ -148,7 +111,7 @@ test "a run whose reader has gone exits with 1, and still waits for its last req
 const killed_by_simulation = 137
 
 test "whatever fails, the limit holds, no tile is requested twice, and gaps are reported" {
-  with_archive(() => {
+  with_archives(() => {
     run = simulate(() => contours(strip))
     if run.exit_code == 0 {
       // A fault in the disk leaves the run nowhere to keep track of turns.
@@ -166,7 +129,7 @@ test "whatever fails, the limit holds, no tile is requested twice, and gaps are 
 }
 
 test "a run that's killed as it ends its turn doesn't shut out the next" {
-  with_archive(() => {
+  with_archives(() => {
     run = simulate(replay: "crash(Disk.resize, 2)", () => contours(strip))
     expect run == CommandResult { exit_code: killed_by_simulation }
     expect contours(strip).exit_code == 0 and Peers.arrivals.size == 12
@@ -178,7 +141,7 @@ test "a map that can't be written exits with 1, even if it also lacks a tile" {
     "rate_limit(peer_call, 6), error(Stdout.write_unbuffered, 1, failed(full))",
     "closed_early(archive_request, 2), error(Stdout.write_unbuffered, 1, failed(other))",
   )
-  with_archive(() => {
+  with_archives(() => {
     run = simulate(replay: faults, () => contours(strip))
     expect run.stderr.contains("m tile at")
     expect run.exit_code == 1 and run.stderr.contains("the output is incomplete")
@@ -186,11 +149,11 @@ test "a map that can't be written exits with 1, even if it also lacks a tile" {
 }
 
 test "an archive that doesn't state its limit isn't asked for tiles" {
-  with_archive(() => {
+  with_archives(() => {
     _ = peer_address("archive")
     set_peer("archive", :status(404))
     run = contours(strip)
-    expect run.exit_code == 1 and run.stdout == "" and Peers.tiles == []
+    expect run.exit_code == 1 and run.stdout == "" and requested() == []
     expect run.stderr.starts_with("contours: can't get the archive's limit: ")
   })
 }
@@ -210,14 +173,14 @@ test "a wrong command line is refused before any request" {
     ("--area 0 0 40 20 --smallest-tile 20 --max-requests= 101", "--max-requests"),
     ("--area 0 0 40 20 --smallest-tile 20 --clip=yes 101", "--clip"),
   )
-  with_archive(() => {
+  with_archives(() => {
     run = contours(arguments)
     expect run.exit_code == 2 and run.stderr.contains(complaint) and Peers.arrivals == []
   })
 }
 
 test "the archive's address has to be a URL" {
-  with_archive(() => {
+  with_archives(() => {
     run = run_command("--archive nowhere {strip}")
     expect run.exit_code == 2 and run.stderr.contains("http or https URL")
   })
@@ -226,7 +189,7 @@ test "the archive's address has to be a URL" {
 const two_tiles = "--archive http://127.0.0.1:1 --area 0 0 40 20 --smallest-tile 20"
 
 test "with an empty store, a cap of 0 prints only notes, and a cap of 1 needs the archive" {
-  with_archive(() => {
+  with_archives(() => {
     run = run_command("{two_tiles} --store maps/tiles --max-requests 0 101")
     expect run.exit_code == 3
     expect run.stderr == "contours: requests: 0, reused: 0, segments: 0, notes: 2\n"
@@ -245,7 +208,7 @@ test "with an empty store, a cap of 0 prints only notes, and a cap of 1 needs th
 test "a store that isn't a folder, or can't be made, is named before the archive is contacted" {
   folder = each("sheet.txt", "sheet.txt/maps/tiles")
   cap = each(0, 1)
-  with_archive(() => {
+  with_archives(() => {
     write_file("sheet.txt", "not a folder\n")
     run = run_command("{two_tiles} --store {folder} --max-requests {cap} 101")
     expect run.exit_code == 1 and run.stdout == ""
@@ -254,12 +217,12 @@ test "a store that isn't a folder, or can't be made, is named before the archive
 }
 
 test "saved tiles take no room in the limit" {
-  with_archive(() => {
+  with_archives(() => {
     expect contours("{strip} --store tiles --max-requests 4").exit_code == 3
     wait(11s)
 
     // There's just room for the other two.
-    run = start_command("--archive {peer_address("archive")} {strip} --store tiles")
+    run = start_run("{strip} --store tiles")
     expect run.wait_for_exit(1s) == 0
     expect run.stderr() == "contours: requests: 2, reused: 4, segments: 4, notes: 1\n"
   })

@@ -46,6 +46,7 @@ test "however runs overlap, no archive's limit is exceeded, and each run prints 
 ) {
   with_archives(() => {
     Peers.set_limit(requests, 300ms * window)
+    Peers.serve_under("surveys/2026")
     runs = starts.map(start => {
       wait(100ms * start.after_tenths)
       start_run(

@@ -122,6 +122,7 @@ test "runs at once share their tiles, and an archive at another path has its own
     // The one that waited found nothing left to request.
     expect since.outgoing_calls("GET /limit").size == 1
 
+    Peers.serve_under("north")
     north = result_of(start_stored(path: "/north?key=s3cret"))
     expect north.stderr == summary(40, 0) and north.stdout.contains("[0.00,101.00]")
     expect count_writes_containing("s3cret") == 0 and saved_files().size == 80
