@@ -1,5 +1,6 @@
 // Whole runs with --clip.
 import server/scenarios { CommandResult, Peers, run_command }
+import ./expected_output { summary }
 import ./fake_archives { Archives, refused }
 import ./runs { expect_whole_map, result_of, slope_job, start_run, with_archives }
 import ./tiles { Tile }
@@ -36,7 +37,7 @@ fn expect_notes(job: Str, notes: [(Int, Int, Int, Int)]) {
     expect run_command("--archive http://127.0.0.1:1 --max-requests 0 {job}") == CommandResult {
       exit_code: 3,
       stdout: map_of_unrequested(notes),
-      stderr: "contours: requests: 0, segments: 0, notes: {notes.size}\n",
+      stderr: summary(0, segments: 0, notes: notes.size),
     }
   })
 }
@@ -81,7 +82,7 @@ test "segments along a side are kept, and those beyond it are left out" {
     expect features(clipped) == features(whole).filter(line => not line.contains("[101.50,"))
     expect clipped.stdout.count("[[100.50,") == 320 and clipped.stdout.count("[[101.00,") == 320
     expect clipped.exit_code == 0
-    expect clipped.stderr == "contours: requests: 32, segments: 640, notes: 0\n"
+    expect clipped.stderr == summary(32, segments: 640)
   })
 }
 
@@ -92,7 +93,7 @@ test "a segment that crosses a side is left out, so that every end stays on a tr
     (whole, clipped) = whole_and_clipped("--area 0 0 20 5 --smallest-tile 20 1050", 1)
     expect features(whole).size == 6 and features(whole)[4].contains("[[10.50,5.50],[10.50,4.00]]")
     expect features(clipped) == features(whole)[..4]
-    expect clipped.stderr == "contours: requests: 1, segments: 4, notes: 0\n"
+    expect clipped.stderr == summary(1, segments: 4)
   })
 }
 
@@ -103,9 +104,7 @@ test "notes on the smallest tiles are trimmed, and the segments in them stay" {
     expect whole.stdout.count("smallest_size") == 16 and whole.stdout.count("[[[100.00,") == 16
     expect whole.stdout.count("[120.00,") == 2 * 16
     expect clipped.stdout == whole.stdout.replace("[120.00,", "[110.00,")
-    for run in [whole, clipped] {
-      expect run.stderr == "contours: requests: 32, segments: 320, notes: 16\n"
-    }
+    for run in [whole, clipped] { expect run.stderr == summary(32, notes: 16) }
   })
 }
 
@@ -132,22 +131,20 @@ test "a map that's printed while the last request may be late is clipped too" {
     expect run.wait_for_exit(1s) == 3 and run.stdout() == map
     lines = run.stderr().lines()
     expect lines[0].starts_with("contours: can't get the 20 m tile at 20, 0: ")
-    expect lines[1..] == ["contours: requests: 2, reused: 0, segments: 15, notes: 1"]
+    expect lines[1..] == summary(2, reused: 0, segments: 15, notes: 1).lines()
   })
 }
 
 test "a clipped run's tiles are reused without --clip, and the next sheet has its own" {
   with_archives(() => {
     clipped = result_of(start_run("--store tiles --clip {slope_job}"))
-    expect result_of(start_run("--store tiles {slope_job}")) == CommandResult {
-      stdout: clipped.stdout,
-      stderr: "contours: requests: 0, reused: 40, segments: 320, notes: 0\n",
-    }
+    expect result_of(start_run("--store tiles {slope_job}"))
+      == CommandResult { stdout: clipped.stdout, stderr: summary(0, reused: 40) }
 
     west = result_of(
       start_run("--store tiles --area -320 0 0 320 --smallest-tile 20 --long-edge 3 --clip -101")
     )
-    expect west.stderr == "contours: requests: 40, reused: 0, segments: 320, notes: 0\n"
+    expect west.stderr == summary(40, reused: 0)
     expect west.exit_code == 0 and west.stdout.count("[-101.00,") == 2 * 320
   })
 }

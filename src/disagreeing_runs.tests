@@ -1,6 +1,7 @@
 // Whole runs whose tiles give different elevations for a point.
 import json
 import server/scenarios { CommandResult, Peers, run_command, write_file }
+import ./expected_output { summary }
 import ./fake_archives { Alteration, Answer, Archives }
 import ./runs { Digit, expect_whole_map, result_of, short_job, slope_job, start_run, with_archives }
 import ./tiles { Tile }
@@ -19,17 +20,16 @@ test "a job that's finished after a new survey warns, and so does each later run
 
     second = result_of(start_run("{slope_job} --store old"))
     expect second.exit_code == 0 and second.stdout.count("LineString") == 560
-    expect second.stderr
-      == warning(10, true) + "contours: requests: 24, reused: 16, segments: 560, notes: 0\n"
+    expect second.stderr == warning(10, true) + summary(24, reused: 16, segments: 560)
 
     expect result_of(start_run("{slope_job} --store old")) == CommandResult {
       stdout: second.stdout,
-      stderr: warning(10, true) + "contours: requests: 0, reused: 40, segments: 560, notes: 0\n",
+      stderr: warning(10, true) + summary(0, reused: 40, segments: 560),
     }
 
     fresh = result_of(start_run("{slope_job} --store new"))
     expect_whole_map(fresh)
-    expect fresh.stderr == "contours: requests: 40, reused: 0, segments: 320, notes: 0\n"
+    expect fresh.stderr == summary(40, reused: 0)
   })
 }
 
@@ -84,7 +84,7 @@ test "saved neighbours that disagree along their border get a warning" {
       "--area 0 0 40 2",
       25,
       ["[[20.83,1.17],[20.83,0.00]]", "[[20.83,2.00],[20.83,1.17]]"],
-      warning(10, true) + "contours: requests: 0, reused: 2, segments: 2, notes: 0\n",
+      warning(10, true) + summary(0, reused: 2, segments: 2),
     )
   })
 }
@@ -103,7 +103,7 @@ test "a null disagrees with nothing" {
       "--area 0 0 40 2",
       19,
       ["[[19.00,1.00],[19.00,0.00]]", "[[19.00,2.00],[19.00,1.00]]"],
-      "contours: requests: 0, reused: 2, segments: 2, notes: 0\n",
+      summary(0, reused: 2, segments: 2),
     )
   })
 }
@@ -124,7 +124,7 @@ test "a saved tile that the run doesn't use disagrees with nothing" {
       "--area 0 -20 20 -18",
       5,
       ["[[5.00,-19.00],[5.00,-20.00]]", "[[5.00,-18.00],[5.00,-19.00]]"],
-      "contours: requests: 0, reused: 1, segments: 2, notes: 0\n",
+      summary(0, reused: 1, segments: 2),
     )
   })
 }
@@ -140,7 +140,7 @@ test "one tile gets no warning, and --clip leaves out its segments that cross th
       "--area 0 0 20 3 --clip",
       45,
       ["[[4.50,1.50],[4.50,0.00]]", "[[4.50,2.00],[4.50,1.50]]"],
-      "contours: requests: 0, reused: 1, segments: 2, notes: 0\n",
+      summary(0, reused: 1, segments: 2),
     )
   })
 }

@@ -1,9 +1,7 @@
 // Whole runs that follow one which got a Retry-After.
 import file_details
 import unix
-import server/scenarios {
-  Peers, becomes_true, checkpoint, main_host, move_clock, power_loss, wait, write_file,
-}
+import server/scenarios { Peers, becomes_true, checkpoint, main_host, move_clock, wait, write_file }
 import ./fake_archives { Answer, Archives, Refusal, refused }
 import ./runs {
   Digit, Ending, expect_whole_map, result_of, short_job, slope_job, start_run, with_archives,
@@ -186,13 +184,7 @@ test "however runs overlap or stop, nothing is sent during a Retry-After, and it
 
       run = start_run("{short_job} --max-requests 2")
       wait(10s * attempt.lasts + 1.7s)
-      match attempt.ending {
-        :interrupted => run.signal(:int)
-        :killed => run.signal(:kill)
-        :power_cut => power_loss()
-        :left_running => {}
-      }
-
+      attempt.ending.apply_to(run)
       move_clock(-10s * attempt.date_set_back)
       run
     })

@@ -3,6 +3,7 @@ import json
 import server/scenarios {
   CommandResult, Peers, peer_address, run_command, set_peer, wait, write_file,
 }
+import ./expected_output { summary }
 import ./fake_archives { Answer, Archives }
 import ./runs { start_run, with_archives }
 
@@ -29,7 +30,7 @@ test "a slope's contour is drawn from the tiles that it crosses" {
   with_archives(() => {
     run = contours(strip)
     expect requested() == ["0 0 80", "80 0 80", "160 0 80", "240 0 80", "80 0 40", "100 0 20"]
-    expect run.exit_code == 0 and run.stderr == "contours: requests: 6, segments: 4, notes: 1\n"
+    expect run.exit_code == 0 and run.stderr == summary(6, segments: 4, notes: 1)
 
     features = json.parse(run.stdout)
       .at("features")
@@ -47,7 +48,7 @@ test "a slope's contour is drawn from the tiles that it crosses" {
 test "levels may be negative, repeated or out of order, and a long edge is 10 m by default" {
   with_archives(() => {
     run = contours("--area -160 -4 160 0 --smallest-tile 1 1010 -1010 1010")
-    expect run.exit_code == 0 and run.stderr == "contours: requests: 5, segments: 4, notes: 0\n"
+    expect run.exit_code == 0 and run.stderr == summary(5, segments: 4)
     expect run == contours("--area -160 -4 160 0 --smallest-tile 1 --long-edge 10 -1010 1010")
   })
 }
@@ -62,7 +63,7 @@ test "a larger long edge stops refinement sooner" {
 test "ground that wasn't surveyed gets a note and no contours, and isn't a failure" {
   with_archives(() => {
     run = contours("--area 0 -2000 20 -1980 --smallest-tile 20 0 110")
-    expect run.exit_code == 0 and run.stderr == "contours: requests: 1, segments: 0, notes: 1\n"
+    expect run.exit_code == 0 and run.stderr == summary(1, segments: 0, notes: 1)
     expect run.stdout.contains(`"reason":"no_data"`)
   })
 }
@@ -71,7 +72,7 @@ test "a surveyed tile is drawn right up to its border with one that wasn't surve
   with_archives(() => {
     run = contours("--area 0 -1020 20 -980 --smallest-tile 20 110")
     expect requested() == ["0 -1020 20", "0 -1000 20"]
-    expect run.exit_code == 0 and run.stderr == "contours: requests: 2, segments: 20, notes: 1\n"
+    expect run.exit_code == 0 and run.stderr == summary(2, segments: 20, notes: 1)
     expect run.stdout.contains("[11.00,-1000.00]")
   })
 }
@@ -116,7 +117,7 @@ test "whatever fails, the limit holds, no tile is requested twice, and gaps are 
     if run.exit_code == 0 {
       // A fault in the disk leaves the run nowhere to keep track of turns.
       expect run.stderr.lines().filter(line => not line.contains("can't keep track of turns"))
-        == ["contours: requests: 6, segments: 4, notes: 1"]
+        == summary(6, segments: 4, notes: 1).lines()
     }
 
     if run.exit_code == killed_by_simulation { return }
@@ -192,7 +193,7 @@ test "with an empty store, a cap of 0 prints only notes, and a cap of 1 needs th
   with_archives(() => {
     run = run_command("{two_tiles} --store maps/tiles --max-requests 0 101")
     expect run.exit_code == 3
-    expect run.stderr == "contours: requests: 0, reused: 0, segments: 0, notes: 2\n"
+    expect run.stderr == summary(0, reused: 0, segments: 0, notes: 2)
     expect run.stdout.lines() == [
       `{"type":"FeatureCollection","features":[`,
       `{"type":"Feature","properties":{"reason":"over_budget","note":"The run's requests were used up, so this tile wasn't requested."},"geometry":{"type":"Polygon","coordinates":[[[0.00,0.00],[20.00,0.00],[20.00,20.00],[0.00,20.00],[0.00,0.00]]]}},`,
@@ -224,6 +225,6 @@ test "saved tiles take no room in the limit" {
     // There's just room for the other two.
     run = start_run("{strip} --store tiles")
     expect run.wait_for_exit(1s) == 0
-    expect run.stderr() == "contours: requests: 2, reused: 4, segments: 4, notes: 1\n"
+    expect run.stderr() == summary(2, reused: 4, segments: 4, notes: 1)
   })
 }

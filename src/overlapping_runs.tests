@@ -3,6 +3,7 @@ import server/scenarios {
   Peers, becomes_true, checkpoint, peer_address, run_command, set_peer, start_command, wait,
   write_file,
 }
+import ./expected_output { summary }
 import ./fake_archives { Archives }
 import ./runs {
   Digit, Few, expect_whole_map, result_of, short_job, slope_job, start_run, with_archives,
@@ -23,7 +24,7 @@ test "three runs at once take turns, and a run on another archive doesn't wait f
     expect_whole_map(other)
     for run in results { expect run.exit_code == 0 and run.stdout == other.stdout }
     expect results.count(run => run.stderr.contains("waiting for another run")) == 2
-    expect other.stderr == "contours: requests: 40, segments: 320, notes: 0\n"
+    expect other.stderr == summary(40)
     expect tiles_meanwhile <= 50
   })
 }
@@ -85,9 +86,8 @@ test "a run waits for its turn however long that takes, and says so just once" {
     runs = List.filled_by(2, _ => start_run(slope_job))
     for_room = "contours: waiting 50s, because the archive's limit is used up\n"
     for_turn = "contours: waiting for another run to finish with this archive\n"
-    summary = "contours: requests: 40, segments: 320, notes: 0\n"
     expect runs.map(run => result_of(run).stderr).sorted()
-      == [for_room.repeat(3) + summary, for_turn + for_room.repeat(4) + summary]
+      == [for_room.repeat(3) + summary(40), for_turn + for_room.repeat(4) + summary(40)]
   })
 }
 

@@ -1,5 +1,6 @@
 // Whole runs that have to wait for the archive.
 import server/scenarios { HostProcess, Peers, wait }
+import ./expected_output { summary }
 import ./fake_archives { Answer, Archives, refused }
 import ./runs { Few, result_of, short_job, slope_job, start_run, with_archives }
 
@@ -24,8 +25,7 @@ test "on a daily limit, a 503 with a short Retry-After costs 30 s, and the run s
 test "a run says so if earlier requests have filled the window" {
   with_archives(() => {
     Peers.set_limit(6, 1m)
-    expect result_of(start_run(short_job)).stderr
-      == "contours: requests: 6, segments: 4, notes: 0\n"
+    expect result_of(start_run(short_job)).stderr == summary(6, segments: 4)
 
     next = start_run(short_job)
     wait(1s)

@@ -1,5 +1,6 @@
 // Whole runs in which the archive refuses tiles or connections.
 import server/scenarios { CommandResult, HostProcess, Peers, set_peer, wait }
+import ./expected_output { summary }
 import ./fake_archives { Answer, Archives, refused }
 import ./runs { expect_whole_map, result_of, short_job, slope_job, start_run, with_archives }
 import ./tiles { Tile }
@@ -22,11 +23,11 @@ fn flood_south(status: Int) {
 test "the land is drawn though the archive answers 404 for the sea, which is asked for each time" {
   with_archives(() => {
     flood_south(404)
-    for counts in ["requests: 28, reused: 0", "requests: 8, reused: 20"] {
+    for (requests, reused) in [(28, 0), (8, 20)] {
       run = result_of(start_run("{slope_job} --store tiles"))
       expect_failures(run, failed: 8, not_requested: 0)
       expect run.stdout.count("LineString") == 160
-      expect run.stderr.ends_with("contours: {counts}, segments: 160, notes: 8\n")
+      expect run.stderr.ends_with(summary(requests, reused, segments: 160, notes: 8))
     }
 
     expect Peers.arrivals.size == 28 + 8
@@ -132,7 +133,7 @@ test "a short outage costs no tiles" {
 
     result = result_of(run)
     expect_whole_map(result)
-    expect result.stderr == "contours: requests: 40, segments: 320, notes: 0\n"
+    expect result.stderr == summary(40)
     expect Peers.arrivals.size == 40 and Set.of(Peers.tiles_at("archive")).size == 40
   })
 }
@@ -145,6 +146,6 @@ test "if the archive never comes back, five tiles fail and the rest aren't reque
     result = result_of(run)
     expect result.exit_code == 3 and result.stdout.count("LineString") == 80
     expect result.stdout.count("request_failed") == 5 and result.stdout.count("not_requested") == 4
-    expect result.stderr.ends_with("contours: requests: 15, segments: 80, notes: 9\n")
+    expect result.stderr.ends_with(summary(15, segments: 80, notes: 9))
   })
 }

@@ -1,6 +1,6 @@
 // Helpers for tests of whole runs, which run the real main on a simulated disk, network and clock.
 // The tests are in main.tests and *_runs.tests, and the archives in fake_archives.tests.
-import server/scenarios { CommandResult, HostProcess, peer_address, start_command }
+import server/scenarios { CommandResult, HostProcess, peer_address, power_loss, start_command }
 import ./main
 
 // On the archives' usual ground, this takes 40 tiles, and prints 320 segments and no notes.
@@ -13,7 +13,17 @@ pub const short_job = "--area 0 0 320 4 --smallest-tile 20 --long-edge 3 101"
 pub type Few = Int where 1 <= it <= 4
 pub type Digit = Int where 0 <= it <= 9
 
+// What may be done to a run that's under way. A power cut stops every other run too.
 pub type Ending = interrupted | killed | power_cut | left_running
+
+pub fn Ending.apply_to(self, run: HostProcess) {
+  match self {
+    :interrupted => run.signal(:int)
+    :killed => run.signal(:kill)
+    :power_cut => power_loss()
+    :left_running => {}
+  }
+}
 
 pub fn with_archives(scene: fn()) {
   scenarios.run(main.main, autostart: false, settings: ["HOME=/home/ann"], scene)

@@ -1,8 +1,7 @@
 // Whole runs that are stopped, and those that follow them.
 import unix
-import server/scenarios {
-  Peers, becomes_true, checkpoint, consistently, move_clock, power_loss, wait,
-}
+import server/scenarios { Peers, becomes_true, checkpoint, consistently, move_clock, wait }
+import ./expected_output { summary }
 import ./fake_archives { Archives }
 import ./runs {
   Ending, Few, expect_whole_map, result_of, short_job, slope_job, start_run, with_archives,
@@ -29,7 +28,7 @@ test "a run that follows a stopped one allows for the request that was on its wa
     since = checkpoint()
     third = start_run(slope_job)
     expect becomes_true(100ms, () => since.outgoing_calls("GET /limit").size == 1)
-    expect result_of(third).stderr == "contours: requests: 40, segments: 320, notes: 0\n"
+    expect result_of(third).stderr == summary(40)
   })
 }
 
@@ -51,14 +50,8 @@ test "however runs are stopped, the limit holds, and a later run prints its map"
       Peers.delay_next(1s * attempt.delay)
       run = start_run(short_job)
       wait(1s * attempt.lasts + 50ms)
-      match attempt.ending {
-        :interrupted => run.signal(:int)
-        :killed => run.signal(:kill)
-        :power_cut => power_loss()
-        :left_running => return run
-      }
-
-      expect run.wait_for_exit(10ms) is not none
+      attempt.ending.apply_to(run)
+      expect attempt.ending is :left_running or run.wait_for_exit(10ms) is not none
       run
     })
 

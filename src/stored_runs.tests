@@ -4,6 +4,7 @@ import server/scenarios {
   CommandResult, HostProcess, Peers, becomes_true, checkpoint, consistently,
   count_writes_containing, main_host, power_loss, read_file, wait, write_file,
 }
+import ./expected_output { summary }
 import ./fake_archives { Archives, refused }
 import ./runs {
   Digit, Ending, expect_whole_map, result_of, short_job, slope_job, start_run, with_archives,
@@ -14,10 +15,6 @@ with scenarios, Peers = Archives()
 
 fn start_stored(more: Str = "", job: Str = slope_job, path: Str = "") -> HostProcess {
   start_run("--store maps/tiles {job} {more}", path: path)
-}
-
-fn summary(requests: Int, reused: Int, segments: Int = 320, notes: Int = 0) -> Text {
-  "contours: requests: {requests}, reused: {reused}, segments: {segments}, notes: {notes}\n"
 }
 
 // The slope job's map, as it's drawn with no store.
@@ -177,13 +174,7 @@ test "however runs are capped, overlap or stop, only a stop can cost a tile, and
         short_job,
       )
       wait(1ms * Int(attempt.lasts_ms))
-      match attempt.ending {
-        :interrupted => run.signal(:int)
-        :killed => run.signal(:kill)
-        :power_cut => power_loss()
-        :left_running => {}
-      }
-
+      attempt.ending.apply_to(run)
       run
     })
 
