@@ -1,8 +1,9 @@
 // Whole runs with --clip.
 import server/scenarios { CommandResult, Peers, run_command }
-import ./expected_output { summary }
+import ./expected_output { Sides, map_of, note, segment, summary }
 import ./fake_archives { Archives, refused }
 import ./runs { expect_whole_map, result_of, slope_job, start_run, with_archives }
+import ./saved_tiles { rising, run_offline, save_tile }
 import ./tiles { Tile }
 
 with scenarios, Peers = Archives()
@@ -20,23 +21,11 @@ fn features(run: CommandResult) -> List<Text> {
   run.stdout.lines().filter(line => line.contains(`"Feature"`)).map(line => line.trim_suffix(","))
 }
 
-// Takes each note's west, south, east and north.
-fn map_of_unrequested(notes: [(Int, Int, Int, Int)]) -> Text {
-  lines = notes.map(((west, south, east, north)) => {
-    ring = [(west, south), (east, south), (east, north), (west, north), (west, south)]
-    `{"type":"Feature","properties":{"reason":"over_budget","note":"The run's requests were used up, so this tile wasn't requested."},"geometry":{"type":"Polygon","coordinates":[[`
-      + ring.map(((x, y)) => "[{x}.00,{y}.00]").join(",")
-      + "]]\}\}"
-  })
-
-  `{"type":"FeatureCollection","features":[` + "\n{lines.join(",\n")}\n]\}\n"
-}
-
 fn expect_notes(job: Str, notes: [(Int, Int, Int, Int)]) {
   with_archives(() => {
     expect run_command("--archive http://127.0.0.1:1 --max-requests 0 {job}") == CommandResult {
       exit_code: 3,
-      stdout: map_of_unrequested(notes),
+      stdout: map_of(notes.map(sides => note(:over_budget, sides))),
       stderr: summary(0, segments: 0, notes: notes.size),
     }
   })
@@ -94,6 +83,23 @@ test "a segment that crosses a side is left out, so that every end stays on a tr
     expect features(whole).size == 6 and features(whole)[4].contains("[[10.50,5.50],[10.50,4.00]]")
     expect features(clipped) == features(whole)[..4]
     expect clipped.stderr == summary(1, segments: 4)
+  })
+}
+
+test "a saved tile's segments that cross a side are left out too, with no warning" {
+  with_archives(() => {
+    save_tile(
+      "0_0_20",
+      rising(0, 20),
+      "500770ab0b714114eea9b2a3a13e4042cb28fb2edaeb1ac86ff2406e362af654",
+    )
+    expect run_offline("--area 0 0 20 3 --clip 45") == CommandResult {
+      stdout: map_of([
+        segment(45, "[[4.50,1.50],[4.50,0.00]]"),
+        segment(45, "[[4.50,2.00],[4.50,1.50]]"),
+      ]),
+      stderr: summary(0, reused: 1, segments: 2),
+    }
   })
 }
 

@@ -1,9 +1,9 @@
 // Whole runs whose tiles give different elevations for a point.
-import json
-import server/scenarios { CommandResult, Peers, run_command, write_file }
-import ./expected_output { summary }
+import server/scenarios { CommandResult, Peers }
+import ./expected_output { map_of, segment, summary }
 import ./fake_archives { Alteration, Answer, Archives }
 import ./runs { Digit, expect_whole_map, result_of, short_job, slope_job, start_run, with_archives }
+import ./saved_tiles { rising, run_offline, save_tile }
 import ./tiles { Tile }
 
 with scenarios, Peers = Archives()
@@ -42,106 +42,68 @@ test "an archive whose coarse tiles are higher than the rest gets a warning that
   })
 }
 
-// Saves a 20 m tile of the archive at 127.0.0.1:8000, whose rows are all the same.
-fn save_tile(corner: Str, checksum: Str, row: [Int?]) {
-  write_file(
-    "tiles/41ec22d17b75be3371b40134aba2489203cedbcd6f52ce30c996104af6cb2538_{corner}_20",
-    "{checksum}\n{json.object().put("elevations", List.filled_by(121, i => row[i % 11])).finish()}\n",
-  )
-}
-
-fn rising(from: Int, step: Int) -> List<Int?> { List.filled_by(11, i => from + i * step) }
-
-// Draws from the saved tiles, and expects two segments.
-fn expect_drawn(job: Str, level: Int, ends: [Str; 2], stderr: Str) {
-  lines = ends.map(
-    coordinates => `{"type":"Feature","properties":{"level_cm":`
-      + "{level}"
-      + `},"geometry":{"type":"LineString","coordinates":`
-      + "{coordinates}\}\}"
-  )
-
-  offline = "--archive http://127.0.0.1:8000 --smallest-tile 20 --store tiles --max-requests 0"
-  expect run_command("{offline} {job} {level}") == CommandResult {
-    stdout: `{"type":"FeatureCollection","features":[` + "\n{lines.join(",\n")}\n]\}\n",
-    stderr,
-  }
-}
-
+// The pasted checksums from here on pin the store's format, as saved_tiles.tests explains.
 test "saved neighbours that disagree along their border get a warning" {
   with_archives(() => {
     save_tile(
-      "0_0",
-      "b4285800b2bec78666fff5979c5bb0553ee7712a3083b2fd8eb9ef1be105ce74",
+      "0_0_20",
       rising(0, 2),
+      "b4285800b2bec78666fff5979c5bb0553ee7712a3083b2fd8eb9ef1be105ce74",
     )
     save_tile(
-      "20_0",
-      "7dcd42016589024cb92bdacaef5810a058234311ea2fde0da4cc40c1e293e75b",
+      "20_0_20",
       rising(30, 2),
+      "7dcd42016589024cb92bdacaef5810a058234311ea2fde0da4cc40c1e293e75b",
     )
-    expect_drawn(
-      "--area 0 0 40 2",
-      25,
-      ["[[20.83,1.17],[20.83,0.00]]", "[[20.83,2.00],[20.83,1.17]]"],
-      warning(10, true) + summary(0, reused: 2, segments: 2),
-    )
+    expect run_offline("--area 0 0 40 2 25") == CommandResult {
+      stdout: map_of([
+        segment(25, "[[20.83,1.17],[20.83,0.00]]"),
+        segment(25, "[[20.83,2.00],[20.83,1.17]]"),
+      ]),
+      stderr: warning(10, true) + summary(0, reused: 2, segments: 2),
+    }
   })
 }
 
 test "a null disagrees with nothing" {
   with_archives(() => {
-    var row = rising(0, 2)
-    row[10] = none
-    save_tile("0_0", "7059f34896172251e7af4d2c2833abb3a3997c239e6d95fbbd4a7a6806d2632f", row)
+    var holed = rising(0, 2)
+    for row in 0..11 { holed[row * 11 + 10] = none }  // This is the east side.
+    save_tile("0_0_20", holed, "7059f34896172251e7af4d2c2833abb3a3997c239e6d95fbbd4a7a6806d2632f")
     save_tile(
-      "20_0",
-      "cfb92fdc977df5b732b4fb055b07fbb13a09c9c9c817d4146aec8f6d1bf67458",
+      "20_0_20",
       rising(20, 2),
+      "cfb92fdc977df5b732b4fb055b07fbb13a09c9c9c817d4146aec8f6d1bf67458",
     )
-    expect_drawn(
-      "--area 0 0 40 2",
-      19,
-      ["[[19.00,1.00],[19.00,0.00]]", "[[19.00,2.00],[19.00,1.00]]"],
-      summary(0, reused: 2, segments: 2),
-    )
+    expect run_offline("--area 0 0 40 2 19") == CommandResult {
+      stdout: map_of([
+        segment(19, "[[19.00,1.00],[19.00,0.00]]"),
+        segment(19, "[[19.00,2.00],[19.00,1.00]]"),
+      ]),
+      stderr: summary(0, reused: 2, segments: 2),
+    }
   })
 }
 
 test "a saved tile that the run doesn't use disagrees with nothing" {
   with_archives(() => {
     save_tile(
-      "0_-20",
-      "d140c3bf3cab51c925122220b2a9416fe38e994d76619d0a885563b7e0eaca8b",
+      "0_-20_20",
       rising(0, 2),
+      "d140c3bf3cab51c925122220b2a9416fe38e994d76619d0a885563b7e0eaca8b",
     )
     save_tile(
-      "0_20",
-      "63bb1e90f3ba239070abcf474ac5fb04e104e4ce894782ee529a1ddc0ec27a83",
+      "0_20_20",
       rising(2, 2),
+      "63bb1e90f3ba239070abcf474ac5fb04e104e4ce894782ee529a1ddc0ec27a83",
     )
-    expect_drawn(
-      "--area 0 -20 20 -18",
-      5,
-      ["[[5.00,-19.00],[5.00,-20.00]]", "[[5.00,-18.00],[5.00,-19.00]]"],
-      summary(0, reused: 1, segments: 2),
-    )
-  })
-}
-
-test "one tile gets no warning, and --clip leaves out its segments that cross the border" {
-  with_archives(() => {
-    save_tile(
-      "0_0",
-      "500770ab0b714114eea9b2a3a13e4042cb28fb2edaeb1ac86ff2406e362af654",
-      rising(0, 20),
-    )
-    expect_drawn(
-      "--area 0 0 20 3 --clip",
-      45,
-      ["[[4.50,1.50],[4.50,0.00]]", "[[4.50,2.00],[4.50,1.50]]"],
-      summary(0, reused: 1, segments: 2),
-    )
+    expect run_offline("--area 0 -20 20 -18 5") == CommandResult {
+      stdout: map_of([
+        segment(5, "[[5.00,-19.00],[5.00,-20.00]]"),
+        segment(5, "[[5.00,-18.00],[5.00,-19.00]]"),
+      ]),
+      stderr: summary(0, reused: 1, segments: 2),
+    }
   })
 }
 

@@ -1,14 +1,11 @@
-// Whole runs that try the command line, the exit codes and simulated faults.
+// Whole runs, one at a time, that try the command line, the map, the limit and simulated faults.
 import json
-import server/scenarios {
-  CommandResult, Peers, peer_address, run_command, set_peer, wait, write_file,
-}
+import server/scenarios { CommandResult, Peers, peer_address, run_command, set_peer, wait }
 import ./expected_output { summary }
-import ./fake_archives { Answer, Archives }
-import ./runs { start_run, with_archives }
+import ./fake_archives { Answer, Archives, Ground }
+import ./runs { expect_whole_map, result_of, slope_job, start_run, with_archives }
 
-// The ground rises 10 cm for each metre to the east. A wait for this limit is too short to
-// announce.
+// The ground rises 10 cm for each metre to the east. A wait for this limit isn't announced.
 with scenarios, Peers = Archives(ground: :ramp, requests: 2, window: 9s)
 
 fn contours(arguments: Str) -> CommandResult {
@@ -74,6 +71,39 @@ test "a surveyed tile is drawn right up to its border with one that wasn't surve
     expect requested() == ["0 -1020 20", "0 -1000 20"]
     expect run.exit_code == 0 and run.stderr == summary(2, segments: 20, notes: 1)
     expect run.stdout.contains("[11.00,-1000.00]")
+  })
+}
+
+test "a level that's exactly on coarse points gets notes there, and no more tiles" {
+  (ground, long_edge, level, segment_count, has_notes) = each(
+    (Ground.slope, 3, 104, 40, true),
+    (Ground.slope, 12, 104, 40, false),
+    (Ground.flat, 3, 104, 0, false),
+    (Ground.shore, 3, 0, 0, true),
+  )
+  with_archives(() => {
+    Peers.set_ground(ground)
+    run = result_of(
+      start_run("--area 0 0 320 320 --smallest-tile 20 --long-edge {long_edge} {level}")
+    )
+    expect run.exit_code == 0 and Peers.arrivals.size == 16
+    expect run.stdout.count("LineString") == segment_count
+
+    notes = run.stdout.lines().filter(line => line.contains("Polygon"))
+    expect notes.size == if has_notes { 4 } else { 0 }
+    for i, note in notes {
+      expect note.contains(`"reason":"on_level"`)
+      expect note.contains("coarse or missing") and note.contains("1 cm")
+      expect note.contains("[[[80.00,{i * 80}.00],[160.00,{i * 80}.00],")
+    }
+  })
+}
+
+test "the reply for the limit may be compressed" with Peers = Archives() {
+  with_archives(() => {
+    Peers.compress_limit()
+    expect_whole_map(result_of(start_run(slope_job)))
+    expect Peers.arrivals.size == 40
   })
 }
 
@@ -184,36 +214,6 @@ test "the archive's address has to be a URL" {
   with_archives(() => {
     run = run_command("--archive nowhere {strip}")
     expect run.exit_code == 2 and run.stderr.contains("http or https URL")
-  })
-}
-
-const two_tiles = "--archive http://127.0.0.1:1 --area 0 0 40 20 --smallest-tile 20"
-
-test "with an empty store, a cap of 0 prints only notes, and a cap of 1 needs the archive" {
-  with_archives(() => {
-    run = run_command("{two_tiles} --store maps/tiles --max-requests 0 101")
-    expect run.exit_code == 3
-    expect run.stderr == summary(0, reused: 0, segments: 0, notes: 2)
-    expect run.stdout.lines() == [
-      `{"type":"FeatureCollection","features":[`,
-      `{"type":"Feature","properties":{"reason":"over_budget","note":"The run's requests were used up, so this tile wasn't requested."},"geometry":{"type":"Polygon","coordinates":[[[0.00,0.00],[20.00,0.00],[20.00,20.00],[0.00,20.00],[0.00,0.00]]]}},`,
-      `{"type":"Feature","properties":{"reason":"over_budget","note":"The run's requests were used up, so this tile wasn't requested."},"geometry":{"type":"Polygon","coordinates":[[[20.00,0.00],[40.00,0.00],[40.00,20.00],[20.00,20.00],[20.00,0.00]]]}}`,
-      `]}`,
-    ]
-
-    next = run_command("{two_tiles} --store maps/tiles --max-requests 1 101")
-    expect next.exit_code == 1 and next.stdout == "" and next.stderr.contains("archive's limit")
-  })
-}
-
-test "a store that isn't a folder, or can't be made, is named before the archive is contacted" {
-  folder = each("sheet.txt", "sheet.txt/maps/tiles")
-  cap = each(0, 1)
-  with_archives(() => {
-    write_file("sheet.txt", "not a folder\n")
-    run = run_command("{two_tiles} --store {folder} --max-requests {cap} 101")
-    expect run.exit_code == 1 and run.stdout == ""
-    expect run.stderr.starts_with("contours: can't keep tiles in ") and run.stderr.contains(folder)
   })
 }
 

@@ -2,9 +2,9 @@
 import file_details
 import server/scenarios {
   CommandResult, HostProcess, Peers, becomes_true, checkpoint, consistently,
-  count_writes_containing, main_host, power_loss, read_file, wait, write_file,
+  count_writes_containing, main_host, power_loss, read_file, run_command, wait, write_file,
 }
-import ./expected_output { summary }
+import ./expected_output { map_of, note, summary }
 import ./fake_archives { Archives, refused }
 import ./runs {
   Digit, Ending, expect_whole_map, result_of, short_job, slope_job, start_run, with_archives,
@@ -225,5 +225,31 @@ test "a store that can't be written is still read, and the run warns once" {
     expect run.exit_code == 0 and run.stdout == stdout and saved_files().size == 15
     expect run.stderr.starts_with("contours: can't save a tile")
     expect run.stderr.lines().size == 2 and run.stderr.ends_with(summary(25, 15))
+  })
+}
+
+const two_tiles = "--archive http://127.0.0.1:1 --area 0 0 40 20 --smallest-tile 20"
+
+test "with an empty store, a cap of 0 prints only notes, and a cap of 1 needs the archive" {
+  with_archives(() => {
+    run = run_command("{two_tiles} --store maps/tiles --max-requests 0 101")
+    expect run.exit_code == 3
+    expect run.stderr == summary(0, reused: 0, segments: 0, notes: 2)
+    expect run.stdout
+      == map_of([note(:over_budget, (0, 0, 20, 20)), note(:over_budget, (20, 0, 40, 20))])
+
+    next = run_command("{two_tiles} --store maps/tiles --max-requests 1 101")
+    expect next.exit_code == 1 and next.stdout == "" and next.stderr.contains("archive's limit")
+  })
+}
+
+test "a store that isn't a folder, or can't be made, is named before the archive is contacted" {
+  folder = each("sheet.txt", "sheet.txt/maps/tiles")
+  cap = each(0, 1)
+  with_archives(() => {
+    write_file("sheet.txt", "not a folder\n")
+    run = run_command("{two_tiles} --store {folder} --max-requests {cap} 101")
+    expect run.exit_code == 1 and run.stdout == ""
+    expect run.stderr.starts_with("contours: can't keep tiles in ") and run.stderr.contains(folder)
   })
 }
