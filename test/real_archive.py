@@ -3,29 +3,19 @@
 import collections
 import json
 import math
-import os
-import pathlib
 import resource
 import subprocess
 import sys
-import threading
 
 sys.dont_write_bytecode = True
-sys.path.insert(0, str(pathlib.Path(__file__).resolve().parent.parent / "demo"))
-from archive import Archive, hills
-
-os.environ["HOME"] = os.getcwd()
+from harness import command_for, hills, serving
 
 
-def draw(ground, arguments, requests=1000, window_ms=10):
+def draw(ground, arguments, **limit):
     """Returns the tiles that were requested, the segments as (level, start, end), and the notes."""
-    with Archive(0, ground, requests, window_ms) as archive:
-        threading.Thread(target=archive.serve_forever, daemon=True).start()
-        command = [os.environ["PROGRAM"], "--archive", f"http://127.0.0.1:{archive.server_port}"]
-        run = subprocess.run(command + arguments.split(), stdout=subprocess.PIPE, check=True, timeout=120)
-        archive.shutdown()
+    with serving(ground, **limit) as archive:
+        run = subprocess.run(command_for(archive, arguments), stdout=subprocess.PIPE, check=True, timeout=120)
 
-    assert archive.refusals == 0, "the limit was exceeded"
     assert len(set(archive.tiles)) == len(archive.tiles), "a tile was requested twice"
     segments, notes = [], []
     for feature in json.loads(run.stdout)["features"]:

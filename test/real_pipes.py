@@ -13,10 +13,7 @@ import tempfile
 import threading
 
 sys.dont_write_bytecode = True
-sys.path.insert(0, str(pathlib.Path(__file__).resolve().parent.parent / "demo"))
-from archive import Archive, Handler
-
-os.environ["HOME"] = os.getcwd()
+from harness import Handler, command_for, serving, slope_job, summary
 
 
 class AlteringHandler(Handler):
@@ -30,20 +27,6 @@ class AlteringHandler(Handler):
 
 
 @contextlib.contextmanager
-def slope_archive():
-    with Archive(0, lambda x, y: round(x), 1000, 10) as archive:
-        archive.RequestHandlerClass, archive.alter = AlteringHandler, None
-        threading.Thread(target=archive.serve_forever, daemon=True).start()
-        yield archive
-        archive.shutdown()
-
-
-def slope_job(archive, north=320):
-    job = f"--archive http://127.0.0.1:{archive.server_port} --area 0 0 320 {north} --smallest-tile 20 --long-edge 3 101"
-    return [os.environ["PROGRAM"], *job.split()]
-
-
-@contextlib.contextmanager
 def running(command, **streams):
     with subprocess.Popen(command, **streams) as run:
         try:
@@ -53,20 +36,32 @@ def running(command, **streams):
 
 
 def expect_the_slope_job_to_finish(archive, seconds):
-    run = subprocess.run(slope_job(archive), capture_output=True, text=True, timeout=seconds)
+    run = subprocess.run(command_for(archive, slope_job()), capture_output=True, text=True, timeout=seconds)
     assert run.returncode == 0 and run.stdout.count("LineString") == 320
 
 
+def a_map_that_nobody_reads_yet_does_not_hold_up_the_next_run():
+    with serving() as archive:
+        command = command_for(archive, slope_job()) + [str(level) for level in range(1, 320, 8)]
+        with running(command, stdout=subprocess.PIPE, stderr=subprocess.PIPE) as first:
+            assert os.read(first.stdout.fileno(), 1) == b"{"
+            expect_the_slope_job_to_finish(archive, seconds=60)
+            assert first.poll() is None, "the first map should be too large for its pipe"
+            _, err = first.communicate(timeout=60)
+            assert first.returncode == 0, err
+
+
 def a_map_and_its_summary_in_one_unread_pipe_do_not_hold_up_the_next_run(north):
-    with slope_archive() as archive:
-        with running(slope_job(archive, north), stdout=subprocess.PIPE, stderr=subprocess.STDOUT) as first:
+    with serving() as archive:
+        command = command_for(archive, slope_job(north))
+        with running(command, stdout=subprocess.PIPE, stderr=subprocess.STDOUT) as first:
             assert select.select([first.stdout], [], [], 20)[0], "the map should have begun"
             expect_the_slope_job_to_finish(archive, seconds=20)
-            *lines, summary = first.communicate(timeout=20)[0].decode().splitlines()
+            *lines, last = first.communicate(timeout=20)[0].decode().splitlines(keepends=True)
 
     segments = json.loads("".join(lines))["features"]
     assert first.returncode == 0 and len(segments) >= north
-    assert summary == f"contours: requests: {len(archive.tiles) - 40}, segments: {len(segments)}, notes: 0"
+    assert last == summary(len(archive.tiles) - 40, len(segments))
 
 
 def full_pipe():
@@ -82,9 +77,10 @@ def full_pipe():
 
 def nothing_that_a_run_prints_after_its_last_request_holds_up_the_next(status, trouble, shares_pipe):
     """The run's one request gets `status`. `trouble` is part of a warning that the run has cause for."""
-    with slope_archive() as archive:
+    with serving(handler=AlteringHandler) as archive:
+        archive.alter = None
         store = pathlib.Path(tempfile.mkdtemp(dir="."))
-        command = slope_job(archive) + ["--store", store]
+        command = command_for(archive, slope_job()) + ["--store", store]
         subprocess.run(command, capture_output=True, check=True, timeout=20)
 
         def tile_file(x, y, size):
@@ -114,11 +110,13 @@ def nothing_that_a_run_prints_after_its_last_request_holds_up_the_next(status, t
             assert first.wait(20) == (0 if status == 200 and trouble != "is damaged" else 3)
 
     # Nothing has been lost.
-    *messages, summary = [line for line in printed.splitlines() if line.startswith("contours: ")]
+    *messages, last = [line for line in printed.splitlines() if line.startswith("contours: ")]
     expected = ["can't get"] * (status != 200) + [trouble] * bool(trouble)
     assert len(messages) == len(expected) and all(map(str.__contains__, messages, expected)), messages
-    assert summary.startswith("contours: requests: 1, ") and ("\n]}\n" in printed) == shares_pipe
+    assert last.startswith("contours: requests: 1, ") and ("\n]}\n" in printed) == shares_pipe
 
+
+a_map_that_nobody_reads_yet_does_not_hold_up_the_next_run()
 
 # A 500 makes the run keep its turn for 30 s, so the cases run at once.
 with concurrent.futures.ThreadPoolExecutor(max_workers=40) as pool:
