@@ -18,8 +18,9 @@
     tile it needs prints exactly what it would without one.
 12. If there's a store that can take it, each delivered tile is saved before the next request is sent.
     A tile that's soundly saved is never requested again.
-13. With `--clip`, nothing that's printed lies outside the area, and the same tiles are requested.
-14. Once a run has dealt with its last tile, its unread output never holds up another run.
+13. An archive's address can't be read from the store.
+14. With `--clip`, nothing that's printed lies outside the area, and the same tiles are requested.
+15. Once a run has dealt with its last tile, its unread output never holds up another run.
 
 ## Other rules
 These are the ones that neither SPEC.md nor README.md gives.
@@ -70,7 +71,7 @@ These are the ones that neither SPEC.md nor README.md gives.
 - An archive's host is the same whatever its case, with or without a final dot, and however an IPv6
   address is written. A port that's left out is the scheme's own. Two names for one machine, such as
   localhost and 127.0.0.1, are two archives. That goes for the store too, which compares paths and
-  queries as they're written.
+  queries as they're written, apart from one trailing slash on the path.
 
 ### The store
 - A tile's file that holds another tile, or another archive's, counts as altered. Each damaged tile
