@@ -61,32 +61,35 @@ fn reasons_for_notes(cell: Cell, job: Job) -> List<Reason> {
 fn needs_detail(cell: Cell, job: Job) -> Bool {
   claim result == has_long_straddling_edge(cell, job)
 
-  any_long_edge(cell, job, (from, to) => straddles(from, to, job.levels))
+  any_long_sloping_edge(cell, job, (from, to) => straddles(from, to, job.levels))
 }
 
 // An edge doesn't straddle a level that one of its ends is on, so that level never gets it refined.
 fn needs_on_level_note(cell: Cell, job: Job) -> Bool {
   claim result == has_edge(cell, (from, to) => is_long_and_leaves_level(from, to, job))
 
-  any_long_edge(cell, job, (from, to) => {
-    from != to and (is_on_level(from, job.levels) or is_on_level(to, job.levels))
-  })
+  any_long_sloping_edge(
+    cell,
+    job,
+    (from, to) => is_on_level(from, job.levels) or is_on_level(to, job.levels),
+  )
 }
 
-// Says whether the cell has a long edge whose two elevations pass the test.
-fn any_long_edge(cell: Cell, job: Job, passes: fn(Elevation, Elevation) -> Bool) -> Bool {
+// Says whether the cell has a long edge whose two elevations differ, and pass the test.
+fn any_long_sloping_edge(cell: Cell, job: Job, passes: fn(Elevation, Elevation) -> Bool) -> Bool {
   triangles = cell.triangles else return false
   triangles.any(triangle => {
     Triangle { a, b, c } = triangle
-    (is_long_edge(a, b, job) and passes(a.elevation, b.elevation))
-      or (is_long_edge(b, c, job) and passes(b.elevation, c.elevation))
-      or (is_long_edge(c, a, job) and passes(c.elevation, a.elevation))
+    (is_long_sloping_edge(a, b, job) and passes(a.elevation, b.elevation))
+      or (is_long_sloping_edge(b, c, job) and passes(b.elevation, c.elevation))
+      or (is_long_sloping_edge(c, a, job) and passes(c.elevation, a.elevation))
   })
 }
 
-fn is_long_edge(from: Point, to: Point, job: Job) -> Bool {
-  claim result == is_long(from, to, job)
+fn is_long_sloping_edge(from: Point, to: Point, job: Job) -> Bool {
+  claim result == (is_long(from, to, job) and from.elevation != to.elevation)
 
+  if from.elevation == to.elevation { return false }
   longest = i128(job.long_edge * 100)
   distance_squared(from.place, to.place) > longest * longest
 }
